@@ -1,0 +1,32 @@
+# Notes
+
+## Open questions about the spec
+- **What happens to the reflections when the mirrors change?** Shards must always match their
+  reflections, so each shard has one true piece, which stays where it is. Its old reflections vanish
+  and the new mirrors cast new ones. That goes for glass in a pit too, so bridges move.
+- **Is the whole rim open?** If it were, the dust could walk around every puzzle. So walls cover most
+  of it, and all of it in a chamber that has only one set of mirrors.
+- **Should progress be kept between runs?** The spec doesn't ask for it, so nothing is saved, and
+  every chamber is open from the start.
+
+## Rules that must always hold
+1. My push moves the shard and every one of its reflections, or it moves nothing.
+2. When a move is refused, I'm shown what's in the way, however far off it is.
+3. Shards always match their reflections, cell for cell.
+4. Glass never ends up in a wall, on a scratch, in another shard or on me, and I never end up in a
+   wall or an open pit.
+5. The mirrors change when I step onto the rim and at no other time, and I keep the same pieces.
+6. Every chamber has a stored solution that gets me out.
+7. I can always take a move back.
+
+## Other rules that a player would notice
+- The dust pushes one shard at a time. A shard doesn't push another.
+- Glass can't go onto the rim or the exit.
+- A shard may overlap its own reflections, so it merges with them on a mirror and can pass through.
+  Where the true piece overlaps a reflection, a push goes to the true piece.
+- A shard sinks only when all of its cells are over open pits. Until then it slides over them.
+- Sunk glass never moves or obstructs, and two sunk shards may be reflected into the same pit.
+- A shard that's left over open pits when the mirrors change sinks at once.
+- If the next mirrors would cast a reflection onto a scratch or another shard, the step onto the rim
+  is refused, just as a push is.
+- Walking along the rim doesn't change the mirrors again. Stepping off it and back on does.
