@@ -16,6 +16,10 @@ pub fn Cell.neighbor(self, direction: Direction) -> Cell {
   Cell { x: @x + direction.dx, y: @y + direction.dy }
 }
 
+pub spec fn Cell.is_one_step_from(self, start: Cell, direction: Direction) -> Bool {
+  @x == start.x + direction.dx and @y == start.y + direction.dy
+}
+
 // A way in which one sector repeats another. A turn is a reflection of a reflection.
 pub type Symmetry =
   | identity
