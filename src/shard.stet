@@ -29,6 +29,10 @@ pub fn Shard.covers(self, mirrors: Mirrors, cell: Cell) -> Bool {
   @image_at(mirrors, cell) is not none
 }
 
+pub fn Shard.stands_at(self, mirrors: Mirrors, cell: Cell) -> Bool {
+  not @is_sunk and @covers(mirrors, cell)
+}
+
 // A shard matches its reflections, cell for cell.
 pub proof fn matches_reflections(shard: Shard, mirrors: Mirrors, symmetry: Symmetry, cell: Cell) {
   require mirrors.links(symmetry)
