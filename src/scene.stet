@@ -24,6 +24,19 @@ pub fn Scene.shard_at(self, cell: Cell) -> Size? {
   @shards.find_where(shard => shard.stands_at(@mirrors(), cell))
 }
 
+// The position in `shards` of a sunk shard that fills `cell`.
+pub fn Scene.filling_at(self, cell: Cell) -> Size? {
+  @shards.find_where(shard => shard.is_sunk and shard.covers(@mirrors(), cell))
+}
+
+fn Scene.is_open_pit(self, cell: Cell) -> Bool {
+  @tile_at(cell) is :pit and @filling_at(cell) is none
+}
+
+pub fn Scene.bears_dust(self, cell: Cell) -> Bool {
+  not (@tile_at(cell) is :wall | :outside) and not @is_open_pit(cell)
+}
+
 // Whether `obstacle` is really at `cell`, in the way of the shard at position `index`.
 pub spec fn Scene.obstructs(self, index: Int, cell: Cell, obstacle: Obstacle) -> Bool {
   match obstacle {
@@ -132,4 +145,24 @@ pub fn Scene.obstructions(self) -> List<Obstruction> {
   var obstructions = List<Obstruction>()
   for index in 0..@shards.size { obstructions.append(@obstructions_of(index)) }
   obstructions
+}
+
+// The scene after each shard that's wholly over open pits has dropped into them.
+pub fn Scene.settled(self) -> Scene {
+  claim identical(result, Scene { ..self, shards: result.shards })
+  claim result.shards.size == @shards.size
+  claim every at, shard in @shards {
+    result.shards[at] == shard or result.shards[at] == Shard { ..shard, is_sunk: true }
+  }
+
+  claim if @is_clear() { result.is_clear() }
+  claim if @bears_dust(@dust) { result.bears_dust(@dust) }
+
+  // The true piece speaks for its reflections, since open pits are as symmetrical as the glass.
+  shards = @shards.map(shard => Shard {
+    ..shard,
+    is_sunk: shard.is_sunk or shard.cells.all(cell => @is_open_pit(cell)),
+  })
+
+  Scene { ..self, shards }
 }

@@ -1,0 +1,83 @@
+// The rules of play. A Board holds a scene that's possible, and `step` is the only way to change
+// it.
+import ./geometry { Cell, Direction, Symmetry }
+import ./scene { Obstruction, Scene }
+import ./shard { Shard }
+
+pub type Board { pub readonly scene: Scene }
+  // No glass, true or reflected, is in a wall, on a scratch, in another shard or on the dust.
+  claim @scene.is_clear()
+  claim @scene.bears_dust(@scene.dust)
+
+pub type Move =
+  | walk
+  | push(index: Size, image: Symmetry)  // which shard the dust touches, and which image of it
+
+pub type Outcome = made(Move) | refused(Move, List<Obstruction>)
+
+pub type ImpossibleScene {}
+
+pub fn Board.new(take start: Scene) -> Board {
+  if not start.obstructions().is_empty() or not start.bears_dust(start.dust) {
+    fail ImpossibleScene {}
+  }
+
+  Board { scene: start }
+}
+
+pub fn Board.has_escaped(self) -> Bool { @scene.tile_at(@scene.dust) is :exit }
+
+// Whether stepping to `target` means making this move.
+spec fn is_move_to(before: Scene, target: Cell, move: Move) -> Bool {
+  match move {
+    :push(index, image) => index < before.shards.size
+      and not before.shards[index].is_sunk
+      and before.mirrors().links(image)
+      and before.shards[index].casts(image, target)
+    :walk => every shard in before.shards { not shard.stands_at(before.mirrors(), target) }
+  }
+}
+
+fn move_to(before: Scene, target: Cell) -> Move {
+  claim is_move_to(before, target, result)
+
+  for index, shard in before.shards {
+    if not shard.is_sunk and shard.image_at(before.mirrors(), target) is some(image) {
+      return :push(index, image)
+    }
+  }
+
+  :walk
+}
+
+// The scene that a move would lead to if nothing were in its way.
+fn attempt(before: Scene, move: Move, direction: Direction) -> Scene {
+  var after = Scene { ..before, dust: before.dust.neighbor(direction) }
+  match move {
+    :walk => {}
+    :push(index, image) => after.shards[index] = before.shards[index].pushed(image, direction)
+  }
+
+  after
+}
+
+pub fn Board.step(edit self, direction: Direction) -> Outcome {
+  // A refusal changes nothing, and always has something to show for itself.
+  claim if result is :refused(_, obstructions) {
+    identical(self, old self) and not obstructions.is_empty()
+  }
+
+  target = @scene.dust.neighbor(direction)
+  if not @scene.bears_dust(target) {
+    obstacle: scene.Obstacle = if @scene.tile_at(target) is :pit { :pit } else { :wall }
+    return :refused(:walk, [Obstruction { cell: target, obstacle }])
+  }
+
+  move = move_to(@scene, target)
+  after = attempt(@scene, move, direction)
+  obstructions = after.obstructions()
+  if not obstructions.is_empty() { return :refused(move, obstructions) }
+
+  @scene = after.settled()
+  :made(move)
+}
