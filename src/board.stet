@@ -11,6 +11,7 @@ pub type Board { pub readonly scene: Scene }
 
 pub type Move =
   | walk
+  | turn  // a step onto the rim, which turns the tube to its next notch
   | push(index: Size, image: Symmetry)  // which shard the dust touches, and which image of it
 
 pub type Outcome = made(Move) | refused(Move, List<Obstruction>)
@@ -27,14 +28,19 @@ pub fn Board.new(take start: Scene) -> Board {
 
 pub fn Board.has_escaped(self) -> Bool { @scene.tile_at(@scene.dust) is :exit }
 
+fn enters_rim(before: Scene, target: Cell) -> Bool {
+  before.tile_at(target) is :rim and before.tile_at(before.dust) is not :rim
+}
+
 // Whether stepping to `target` means making this move.
 spec fn is_move_to(before: Scene, target: Cell, move: Move) -> Bool {
   match move {
+    :walk => before.shard_at(target) is none and not enters_rim(before, target)
+    :turn => before.shard_at(target) is none and enters_rim(before, target)
     :push(index, image) => index < before.shards.size
       and not before.shards[index].is_sunk
       and before.mirrors().links(image)
       and before.shards[index].casts(image, target)
-    :walk => every shard in before.shards { not shard.stands_at(before.mirrors(), target) }
   }
 }
 
@@ -47,7 +53,7 @@ fn move_to(before: Scene, target: Cell) -> Move {
     }
   }
 
-  :walk
+  if enters_rim(before, target) { :turn } else { :walk }
 }
 
 // The scene that a move would lead to if nothing were in its way.
@@ -55,6 +61,7 @@ fn attempt(before: Scene, move: Move, direction: Direction) -> Scene {
   var after = Scene { ..before, dust: before.dust.neighbor(direction) }
   match move {
     :walk => {}
+    :turn => after.notch = before.next_notch()
     :push(index, image) => after.shards[index] = before.shards[index].pushed(image, direction)
   }
 

@@ -107,3 +107,56 @@ test "a long shard sinks only when all of it is over pits" {
 test "a board can't start with a reflection on the dust" {
   expect board_of(". . .\nR . @\n. . .", [:vertical]) fails ImpossibleScene {}
 }
+
+fn rimmed(corner: Str) -> Text {
+  """
+    = = = = =
+    = . @ R =
+    = . . . =
+    = . . {corner} =
+    = = = = =
+    """
+}
+
+test "stepping onto the rim recasts the reflections, and leaves the true piece" {
+  var board = board_of(rimmed("."), [:vertical, :horizontal])
+  expect glass(board) == Set.of([at(1, -1), at(-1, -1)])
+  expect board.step(:up) == :made(:turn)
+  expect glass(board) == Set.of([at(1, -1), at(1, 1)])
+}
+
+test "walking along the rim turns nothing, and stepping back on turns the tube again" {
+  var board = board_of(rimmed("."), [:vertical, :horizontal])
+  _ = board.step(:up)
+  for direction in [Direction.left, :right, :down] { expect board.step(direction) == :made(:walk) }
+  expect board.step(:up) == :made(:turn) and board.scene.mirrors() == :vertical
+}
+
+test "the tube won't turn if a new reflection has no room" {
+  var board = board_of(rimmed("x"), [:vertical, :horizontal])
+  before = board.scene
+  expect blamed(board.step(:up)) == Set.of([(at(1, 1), Obstacle.scratch)])
+  expect board.scene == before
+}
+
+test "a bridge moves with the mirrors, and a shard that stood on it drops" {
+  var start = plan.parse(
+    """
+      . . = . .
+      . o . o .
+      . . . . .
+      . o . o .
+      . . = . @
+      """,
+    [:vertical, :horizontal],
+  )
+  start.shards = [
+    Shard { hue: :ruby, cells: [at(1, -1)], is_sunk: true },
+    Shard { hue: :emerald, cells: [at(-1, -1)] },
+  ]
+  var board = Board.new(start)
+  expect board.step(:left) == :made(:walk) and not board.scene.shards[1].is_sunk
+  expect not board.scene.bears_dust(at(1, 1))
+  expect board.step(:left) == :made(:turn) and board.scene.shards[1].is_sunk
+  expect board.scene.bears_dust(at(1, 1))
+}

@@ -17,6 +17,8 @@ pub data Obstruction { cell: Cell, obstacle: Obstacle }
 
 pub fn Scene.mirrors(self) -> Mirrors { @layout.notches[@notch] }
 
+pub fn Scene.next_notch(self) -> Size { (@notch + 1) % @layout.notches.size }
+
 pub fn Scene.tile_at(self, cell: Cell) -> Tile { @layout.tiles.get(cell) else :outside }
 
 // The position in `shards` of the shard that stands at `cell`, itself or as a reflection.
