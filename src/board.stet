@@ -68,10 +68,57 @@ fn attempt(before: Scene, move: Move, direction: Direction) -> Scene {
   after
 }
 
+// Whether the shard that a move pushes has gone one cell, as seen in the image that was touched,
+// and every other shard is where it was.
+spec fn moves_only_what_is_pushed(
+  before: Scene,
+  after: Scene,
+  move: Move,
+  direction: Direction,
+) -> Bool {
+  after.shards.size == before.shards.size and every at, was in before.shards {
+    now = after.shards[at]
+    now.hue == was.hue
+      and if move is :push(index, image) and index == at {
+        now.is_one_step_from(was, image, direction)
+      } else {
+        now.cells == was.cells
+      }
+  }
+}
+
 pub fn Board.step(edit self, direction: Direction) -> Outcome {
-  // A refusal changes nothing, and always has something to show for itself.
-  claim if result is :refused(_, obstructions) {
-    identical(self, old self) and not obstructions.is_empty()
+  spec before = old @scene
+  spec ahead = before.dust.neighbor(direction)
+
+  // A refusal changes nothing, and names at least one obstruction.
+  claim if result is :refused(_, named) { identical(self, old self) and not named.is_empty() }
+
+  // It names the wall or pit ahead, or else every cell where the glass would collide and no other.
+  // So a move that has room is never refused.
+  claim if result is :refused(tried, named) {
+    if before.bears_dust(ahead) {
+      is_move_to(before, ahead, tried) and attempt(before, tried, direction).is_explained_by(named)
+    } else {
+      named.size == 1 and named[0].cell == ahead
+    }
+  }
+
+  // Glass that's elsewhere never stops the dust from walking.
+  claim if before.bears_dust(ahead) and is_move_to(before, ahead, :walk) { result == :made(:walk) }
+
+  claim if result is :made(made) {
+    @scene.dust.is_one_step_from(before.dust, direction)
+      and is_move_to(before, ahead, made)
+      and moves_only_what_is_pushed(before, @scene, made, direction)
+  }
+
+  // The tube turns one notch when the dust steps onto the rim, and at no other time.
+  claim identical(@scene.layout, before.layout)
+  claim if before.tile_at(before.dust) is not :rim and before.tile_at(@scene.dust) is :rim {
+    @scene.notch == (before.notch + 1) % before.layout.notches.size
+  } else {
+    @scene.notch == before.notch
   }
 
   target = @scene.dust.neighbor(direction)

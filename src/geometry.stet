@@ -45,6 +45,12 @@ pub fn Symmetry.reflect(self, cell: Cell) -> Cell {
   }
 }
 
+// The way that a reflection moves when its source moves in `direction`.
+pub spec fn Symmetry.redirect(self, direction: Direction) -> Direction {
+  step = @reflect(Cell { x: direction.dx, y: direction.dy })
+  if step.y < 0 { :up } else if step.y > 0 { :down } else if step.x < 0 { :left } else { :right }
+}
+
 pub fn Symmetry.inverse(self) -> Symmetry {
   claim every cell: Cell { result.reflect(@reflect(cell)) == cell }
 

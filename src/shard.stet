@@ -65,13 +65,36 @@ pub fn Shard.pattern(self, mirrors: Mirrors) -> List<Cell> {
   cells
 }
 
+// Whether each cell of an image is one step from where it was in the same image of `start`.
+pub spec fn Shard.is_one_step_from(
+  self,
+  start: Shard,
+  image: Symmetry,
+  direction: Direction,
+) -> Bool {
+  @cells.size == start.cells.size and every at, cell in start.cells {
+    image.reflect(@cells[at]).is_one_step_from(image.reflect(cell), direction)
+  }
+}
+
 // The shard after one of its images has been pushed a cell in `direction`.
 pub fn Shard.pushed(self, image: Symmetry, direction: Direction) -> Shard {
-  claim result.hue == @hue and result.is_sunk == @is_sunk and result.cells.size == @cells.size
-  claim every at, cell in @cells {
-    image.reflect(result.cells[at]).is_one_step_from(image.reflect(cell), direction)
-  }
+  claim result.hue == @hue and result.is_sunk == @is_sunk
+  claim result.is_one_step_from(self, image, direction)
 
   cells = @cells.map(cell => image.inverse().reflect(image.reflect(cell).neighbor(direction)))
   Shard { ..self, cells }
+}
+
+// When one image moves a step, so does every other, in the mirrored direction.
+pub proof fn images_move_together(
+  start: Shard,
+  end: Shard,
+  pushed: Symmetry,
+  direction: Direction,
+  other: Symmetry,
+) {
+  require end.is_one_step_from(start, pushed, direction)
+
+  claim end.is_one_step_from(start, other, other.redirect(pushed.inverse().redirect(direction)))
 }
