@@ -1,0 +1,45 @@
+import ./board { Board }
+import ./geometry { Direction }
+
+// The fewest steps to the exit, by a breadth-first search, or none if that's more than `limit`.
+fn fewest_steps(puzzle: Chamber, limit: Int) -> Int? {
+  var frontier: List<Board> = [puzzle.start()]
+  var visited = Set.of(frontier.map(each_board => position(each_board)))
+  for steps in 1..=limit {
+    for before in replace(edit frontier, []) {
+      for direction in Direction.all {
+        var after = copy before
+        if after.step(direction) is :refused(_, _) { continue }
+        if after.has_escaped() { return steps }
+        if visited.has(position(after)) { continue }
+        visited.add(position(after))
+        frontier.push(after)
+      }
+    }
+  }
+
+  none
+}
+
+fn position(played: Board) -> List<Int> {
+  now = played.scene
+  var numbers: List<Int> = [now.notch, now.dust.x, now.dust.y]
+  for shard in now.shards {
+    numbers.extend([shard.cells[0].x, shard.cells[0].y, if shard.is_sunk { 1 } else { 0 }])
+  }
+
+  numbers
+}
+
+test "each stored solution works, and there's no shorter one" {
+  puzzle = all[each(0..all.size)]
+  expect puzzle.has_working_solution()
+  expect fewest_steps(puzzle, puzzle.solution.size) == puzzle.solution.size
+}
+
+test "a chamber's scratches make it harder" {
+  puzzle = all[each(0..all.size)]
+  if not puzzle.plan.contains("x") { return }
+  polished = Chamber { ..puzzle, plan: puzzle.plan.replace("x", ".") }
+  expect fewest_steps(polished, puzzle.solution.size - 1) is not none
+}
