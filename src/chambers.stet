@@ -164,6 +164,128 @@ pub const all: List<Chamber> = [
             # # # # # # #
       """,
   },
+  Chamber {
+    name: "The Brass Rim",
+    advice: "Step on the rim to change the mirrors. Only true pieces stay put.",
+    notches: [:vertical, :falling],
+    solution: "rudddddddllllddl",
+    plan: """
+          # = # # # = #
+        # # . . o @ . # #
+      # # . . . o . R . # #
+      = . . . . o . . . . =
+      # . . . # o # . . . #
+      # o o o o o o o o o #
+      # . . . # o # . . . #
+      = . . . . o . . . . =
+      # # . . . o . . . # #
+        # > . . o . . # #
+          # = # # # = #
+      """,
+  },
+  Chamber {
+    name: "Ferry",
+    advice: "Sunk glass is reflected too, so a bridge can move.",
+    notches: [:vertical, :horizontal],
+    solution: "dldlddullllduuulllrrdruuuuuuurrrdddrrrr",
+    plan: """
+          # = # # # = #
+        # # . . o G . # #
+      # # . . . o . . . # #
+      = R . . . o . . . . =
+      # . . . . o . . . . >
+      # o o o o o o o o o #
+      # . . . . o . . . @ #
+      = . . . . o . . . . =
+      # # . . . o . . . # #
+        # # . . o . . # #
+          # = # # # = #
+      """,
+  },
+  Chamber {
+    name: "Compass Rose",
+    advice: "The tube won't turn if a reflection has no room. Space shows it.",
+    notches: [:cross, :diagonals],
+    solution: "druurrdululddldudrrrrd",
+    plan: """
+            # # # # # # #
+          # = x o . o . = #
+        # # . . # . # . . # #
+      # = . . . . . . . . . = #
+      # . . . . . # . . . . . #
+      # o # . . . # . . . # o #
+      # . . . # # # # # . G . #
+      # o # . . . # . . . # o #
+      # . . . . . # . . . . . #
+      # = . . . . . . . . . = #
+        # # @ R # . # . . # #
+          # = . o . o . = #
+            # # # # > # #
+      """,
+  },
+  Chamber {
+    name: "Four Shores",
+    advice: "Three shards, and a long way round.",
+    notches: [:vertical, :horizontal],
+    solution: "dldllldurrdlururrrlldldldduurullllldddurulurrrrdruuuuuuullllllll",
+    plan: """
+            # = # # # = #
+          # # . . o . . # #
+        # # . . . o . . . # #
+      # > . . . . o . . . . # #
+      = . . . # # o # # . . . =
+      # . . . # . o . # . . . #
+      # o o o o o o o o o o o #
+      # . . x # . o . # . . @ #
+      = . . . # # o # # . . . =
+      # # . . . . o . . . . # #
+        # # . B G o . . . # #
+          # # R . o . . # #
+            # = # # # = #
+      """,
+  },
+  Chamber {
+    name: "Bud and Bloom",
+    advice: "One mirror leaves room to work. Four reach everywhere.",
+    notches: [:vertical, :star],
+    solution: "rdlduduruuuldlllrdudruurdruuullll",
+    plan: """
+            # = # # # = #
+          # = . . # . . = #
+        # # . . o # o . . # #
+      # = . . . . # . . . . = #
+      = . . . . . o . . . . . =
+      > . o . . # o # . . o . #
+      # # # # o o # o o # # # #
+      # . o . . # o # . . o . #
+      = . . . x . o . . . G . =
+      # = . @ R . # . . . G = #
+        # # . . o # o . . # #
+          # = B . # . . = #
+            # = # # # = #
+      """,
+  },
+  Chamber {
+    name: "The Eyepiece",
+    advice: "Three sets of mirrors stand between you and daylight.",
+    notches: [:cross, :diagonals, :star],
+    solution: "ruudrddlurulrrlrlrllududrdllrrurdddddddrrdudluldlldddl",
+    plan: """
+            # # = # = # #
+          # = . . o . . = #
+        # # . . . @ . . . # #
+      # = . o . . o . . o . = #
+      # . . . # # # # # . . . #
+      = . . . # . . . # . . R =
+      # o . o # . o . # o . o #
+      = . . V # . . . # . . . =
+      # . . x # # # # # . . . #
+      # = . o . . o x . o . = #
+        # # . . . . B B . # #
+          # = . . o . G = #
+            # # = > = # #
+      """,
+  },
 ]
 
 // The build plays each solution through, by the same rules as the player.

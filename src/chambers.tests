@@ -1,11 +1,13 @@
 import ./board { Board }
 import ./geometry { Direction }
 
-// The fewest steps to the exit, by a breadth-first search, or none if that's more than `limit`.
-fn fewest_steps(puzzle: Chamber, limit: Int) -> Int? {
+// The fewest steps to the exit, by a breadth-first search, or none if there's no way out.
+fn fewest_steps(puzzle: Chamber) -> Int? {
   var frontier: List<Board> = [puzzle.start()]
   var visited = Set.of(frontier.map(each_board => position(each_board)))
-  for steps in 1..=limit {
+  var steps = 0
+  while not frontier.is_empty() {
+    steps += 1
     for before in replace(edit frontier, []) {
       for direction in Direction.all {
         var after = copy before
@@ -34,12 +36,19 @@ fn position(played: Board) -> List<Int> {
 test "each stored solution works, and there's no shorter one" {
   puzzle = all[each(0..all.size)]
   expect puzzle.has_working_solution()
-  expect fewest_steps(puzzle, puzzle.solution.size) == puzzle.solution.size
+  expect fewest_steps(puzzle) == puzzle.solution.size
 }
 
 test "a chamber's scratches make it harder" {
   puzzle = all[each(0..all.size)]
   if not puzzle.plan.contains("x") { return }
   polished = Chamber { ..puzzle, plan: puzzle.plan.replace("x", ".") }
-  expect fewest_steps(polished, puzzle.solution.size - 1) is not none
+  expect fewest_steps(polished) is some(steps) and steps < puzzle.solution.size
+}
+
+test "a chamber that has several notches can't be left without turning the tube" {
+  puzzle = all[each(0..all.size)]
+  if puzzle.notches.size == 1 { return }
+  jammed = Chamber { ..puzzle, notches: [puzzle.notches[0]] }
+  expect fewest_steps(jammed) is none
 }
