@@ -1,0 +1,105 @@
+// Draws a scene, as large as the frame has room for.
+import extra/tui { Color, Frame }
+import ./geometry { Cell, Mirrors }
+import ./scene { Obstruction, Scene }
+import ./shard { Shard }
+import ./sprites { Joins, Sprite }
+
+pub table Scale | columns: Int | rows: Int {
+  large         | 4            | 2
+  small         | 2            | 1
+}
+
+// The largest scale at which a chamber fits. A large picture can spare the outer half of its top
+// and bottom walls, which is what lets every chamber fit in 24 rows.
+pub fn scale_for(radius: Size, columns: Int, rows: Int) -> Scale? {
+  side = 2 * radius + 1
+  Scale.all.first_where(
+    scale => side * scale.columns <= columns and (side - 2) * scale.rows + 2 <= rows
+  )
+}
+
+// Each active mirror, with a number that's 0 on it, and has a different sign on each side of it.
+fn sides(mirrors: Mirrors, cell: Cell) -> List<(Mirrors, Int)> {
+  var found = List<(Mirrors, Int)>()
+  if mirrors.links(:flip_vertical) { found.push((:vertical, cell.x)) }
+  if mirrors.links(:flip_horizontal) { found.push((:horizontal, cell.y)) }
+  if mirrors.links(:flip_rising) { found.push((:rising, cell.x + cell.y)) }
+  if mirrors.links(:flip_falling) { found.push((:falling, cell.x - cell.y)) }
+  found
+}
+
+// Neighboring sectors have different shades.
+fn ground_at(mirrors: Mirrors, cell: Cell) -> Color {
+  signs = sides(mirrors, cell).map(((_, side)) => side.sign())
+  if signs.has(0) { return sprites.seam_floor }
+  if signs.count(sign => sign < 0) % 2 == 0 { sprites.light_floor } else { sprites.dark_floor }
+}
+
+fn floor_at(mirrors: Mirrors, cell: Cell) -> Sprite {
+  ground = ground_at(mirrors, cell)
+  match sides(mirrors, cell).filter(((_, side)) => side == 0) {
+    [] => sprites.floor(ground)
+    [(mirror, _)] => sprites.seam(mirror, ground)
+    else => sprites.seam(mirrors, ground)
+  }
+}
+
+fn terrain_at(shown: Scene, cell: Cell) -> Sprite {
+  if shown.filling_at(cell) is some(index) {
+    glass = shown.shards[index]
+    return sprites.sunk_glass(glass.hue, glass.cells.has(cell))
+  }
+
+  match shown.tile_at(cell) {
+    :outside => sprites.floor(sprites.night)
+    :wall => sprites.wall
+    :floor => floor_at(shown.mirrors(), cell)
+    :pit => sprites.pit
+    :scratch => sprites.scratch(ground_at(shown.mirrors(), cell))
+    :rim => sprites.rim
+    :exit => sprites.exit
+  }
+}
+
+fn joins_at(glass: Shard, mirrors: Mirrors, cell: Cell) -> Joins {
+  Joins {
+    up: glass.covers(mirrors, cell.neighbor(:up)),
+    down: glass.covers(mirrors, cell.neighbor(:down)),
+    left: glass.covers(mirrors, cell.neighbor(:left)),
+    right: glass.covers(mirrors, cell.neighbor(:right)),
+  }
+}
+
+fn sprite_at(shown: Scene, cell: Cell) -> Sprite {
+  terrain = terrain_at(shown, cell)
+  ground = terrain.style.background
+
+  // Dust that has reached the exit is gone.
+  if cell == shown.dust and shown.tile_at(cell) is not :exit { return sprites.dust(ground) }
+  index = shown.shard_at(cell) else return terrain
+  glass = shown.shards[index]
+  joins = joins_at(glass, shown.mirrors(), cell)
+  sprites.standing_glass(glass.hue, glass.cells.has(cell), joins, ground)
+}
+
+fn put_sprite(edit frame: Frame, column: Int, row: Int, sprite: Sprite, scale: Scale) {
+  match scale {
+    :small => frame.put(column, row, sprite.shape.small, sprite.style)
+    :large => {
+      frame.put(column, row, sprite.shape.top, sprite.style)
+      frame.put(column, row + 1, sprite.shape.bottom, sprite.style)
+    }
+  }
+}
+
+// Draws the scene in the middle of the frame.
+pub fn draw(edit frame: Frame, shown: Scene, highlights: [Obstruction], scale: Scale) {
+  for cell, _ in shown.layout.tiles {
+    var sprite = sprite_at(shown, cell)
+    if highlights.any(found => found.cell == cell) { sprite = sprite.highlighted() }
+    column = (frame.columns - scale.columns) / 2 + cell.x * scale.columns
+    row = (frame.rows - scale.rows) / 2 + cell.y * scale.rows
+    put_sprite(edit frame, column, row, sprite, scale)
+  }
+}

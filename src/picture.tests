@@ -1,0 +1,67 @@
+import extra/term_ui as ui
+import ./chambers
+import ./geometry { Symmetry }
+import ./plan
+
+fn small_picture(shown: Scene, highlights: [Obstruction]) -> Frame {
+  side = 2 * shown.layout.radius + 1
+  var frame = Frame.new((2 * side, side))
+  draw(edit frame, shown, highlights, :small)
+  frame
+}
+
+test "each kind of thing has its own shape" {
+  shown = plan.parse("# > #\n. @ R\no x o", [:vertical])
+  expect small_picture(shown, []).text().lines() == ["▓▓>>▓▓", "▒▒@ ██", "()//()"]
+}
+
+test "a long shard is drawn as one piece" {
+  var frame = Frame.new((12, 6))
+  draw(edit frame, plan.parse(". . R\n. . R\n. @ .", [:vertical]), [], :large)
+  expect frame.text().lines()[..4]
+    == ["▟▛▜▙ ⢸⡇ ▟██▙", "█▙▟█ ⢸⡇ ████", "█▛▜█ ⢸⡇ ████", "▜▙▟▛ ⢸⡇ ▜██▛"]
+}
+
+test "only the obstruction is highlighted" {
+  shown = plan.parse("# > #\n. @ R\no x o", [:vertical])
+  frame = small_picture(shown, [Obstruction { cell: Cell { x: 0, y: 1 }, obstacle: :scratch }])
+  expect ui.highlighted_text(frame).trim() == "//"
+}
+
+test "the picture shrinks to fit" {
+  expect scale_for(6, 52, 24) == :large
+  expect scale_for(6, 51, 24) == :small and scale_for(6, 52, 23) == :small
+  expect scale_for(6, 26, 13) == :small
+  expect scale_for(6, 25, 13) is none and scale_for(6, 26, 12) is none
+}
+
+// The cells of a small picture that show one of these characters.
+fn cells_showing(frame: Frame, marks: [Char]) -> Set<Cell> {
+  var cells = Set<Cell>()
+  for row, line in frame.text().lines() {
+    for column, mark in line.char_list() {
+      if marks.has(mark) {
+        cells.add(Cell { x: column / 2 - frame.rows / 2, y: row - frame.rows / 2 })
+      }
+    }
+  }
+
+  cells
+}
+
+test "the glass on the screen is symmetrical all through each solution" {
+  puzzle = chambers.all[each(0..chambers.all.size)]
+  var played = puzzle.start()
+  for direction in puzzle.solution_steps() {
+    _ = played.step(direction)
+    frame = small_picture(played.scene, [])
+    standing = cells_showing(frame, ['█', '▒'])
+    sunk = cells_showing(frame, ['░'])
+    sunk_or_hidden = cells_showing(frame, ['░', '@'])
+    expect standing.size + sunk.size > 0
+    for symmetry in Symmetry.all.filter(symmetry => played.scene.mirrors().links(symmetry)) {
+      expect standing.all(cell => standing.has(symmetry.reflect(cell)))
+      expect sunk.all(cell => sunk_or_hidden.has(symmetry.reflect(cell)))
+    }
+  }
+}

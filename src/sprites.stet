@@ -1,0 +1,90 @@
+// How each thing looks. No two have the same shape, so the game can be played without color.
+import extra/tui { Color, Style }
+import ./geometry { Mirrors }
+import ./shard { Hue }
+
+// A cell's picture in two sizes: four columns by two rows, and two columns by one.
+pub data Shape { top: Text, bottom: Text, small: Text }
+pub data Sprite { shape: Shape, style: Style }
+
+fn shape(top: Str, bottom: Str, small: Str) -> Shape { Shape { top, bottom, small } }
+
+fn painted(take outline: Shape, color: Color, background: Color) -> Sprite {
+  Sprite { shape: outline, style: Style { color, background } }
+}
+
+pub const night = Color.rgb(8, 8, 16)
+pub const brass = Color.rgb(235, 180, 70)
+pub const alarm = Color.rgb(255, 90, 40)
+pub const silver = Color.rgb(150, 205, 235)
+pub const white = Color.rgb(255, 255, 255)
+pub const dark_floor = Color.rgb(30, 28, 58)
+pub const seam_floor = Color.rgb(38, 35, 70)
+pub const light_floor = Color.rgb(46, 42, 82)
+
+table glass(hue: Hue) -> Color {
+  :ruby     => :rgb(255, 70, 120)
+  :emerald  => :rgb(50, 225, 140)
+  :sapphire => :rgb(70, 160, 255)
+  :amethyst => :rgb(205, 120, 255)
+}
+
+table deep_glass(hue: Hue) -> Color {
+  :ruby     => :rgb(70, 15, 35)
+  :emerald  => :rgb(10, 60, 38)
+  :sapphire => :rgb(15, 40, 80)
+  :amethyst => :rgb(55, 28, 75)
+}
+
+pub const wall = painted(shape("▓▓▓▓", "▓▓▓▓", "▓▓"), :rgb(108, 108, 140), :rgb(80, 80, 110))
+pub const pit = painted(shape("╭──╮", "╰──╯", "()"), :rgb(120, 110, 150), :rgb(0, 0, 0))
+pub const rim = painted(shape("╬╬╬╬", "╬╬╬╬", "╬╬"), brass, :rgb(90, 60, 15))
+pub const exit = painted(shape("EXIT", "EXIT", ">>"), night, :rgb(255, 250, 205))
+
+pub fn floor(ground: Color) -> Sprite { painted(shape("    ", "    ", "  "), white, ground) }
+pub fn scratch(ground: Color) -> Sprite { painted(shape(" ///", "/// ", "//"), white, ground) }
+pub fn dust(ground: Color) -> Sprite { painted(shape("`▄▄'", ",▀▀.", "@ "), white, ground) }
+
+pub fn sunk_glass(hue: Hue, is_true_piece: Bool) -> Sprite {
+  outline = if is_true_piece { shape("░▗▖░", "░▝▘░", "░▪") } else { shape("░░░░", "░░░░", "░░") }
+  painted(outline, glass(hue), deep_glass(hue))
+}
+
+// The sides of a cell on which the same shard goes on.
+pub data Joins { up: Bool = false, down: Bool = false, left: Bool = false, right: Bool = false }
+
+// A true piece is solid, and a reflection is hollow. Only a shard's outer corners are cut off.
+pub fn standing_glass(hue: Hue, is_true_piece: Bool, joins: Joins, ground: Color) -> Sprite {
+  core = if is_true_piece { shape("██", "██", "██") } else { shape("▛▜", "▙▟", "▒▒") }
+  top = corner("▟", joins.up or joins.left) + core.top + corner("▙", joins.up or joins.right)
+  bottom =
+    corner("▜", joins.down or joins.left) + core.bottom + corner("▛", joins.down or joins.right)
+  painted(shape(top, bottom, core.small), glass(hue), ground)
+}
+
+fn corner(cut: Str, is_joined: Bool) -> Text {
+  if is_joined { "█" } else { cut }
+}
+
+table seam_shape(mirrors: Mirrors) -> Shape {
+  :vertical   => shape(" ⢸⡇ ", " ⢸⡇ ", "⢸⡇")
+  :horizontal => shape("⣀⣀⣀⣀", "⠉⠉⠉⠉", "⠶⠶")
+  :rising     => shape("  ⡠⠊", "⡠⠊  ", "⡠⠊")
+  :falling    => shape("⠑⢄  ", "  ⠑⢄", "⠑⢄")
+  :cross      => shape("⣀⣸⣇⣀", "⠉⢹⡏⠉", "⢾⡷")
+  :diagonals  => shape("⠑⢄⡠⠊", "⡠⠊⠑⢄", "⡱⢎")
+  :star       => shape("⣑⣼⣧⣊", "⡩⢻⡟⢍", "⣿⣿")
+}
+
+// Floor that these mirrors run through.
+pub fn seam(mirrors: Mirrors, ground: Color) -> Sprite {
+  painted(seam_shape(mirrors), silver, ground)
+}
+
+// Reverse video marks it even where there's no color.
+pub fn Sprite.highlighted(self) -> Sprite {
+  Sprite {
+    shape: @shape,
+    style: Style { color: alarm, background: :rgb(255, 235, 120), bold: true, reverse: true },
+  }
+}
