@@ -1,0 +1,120 @@
+// The words beside the picture.
+import extra/term_ui as ui
+import extra/tui { Run, Style }
+import ./app { App }
+import ./board { Move }
+import ./chambers
+import ./geometry { Mirrors }
+import ./scene { Obstacle, Scene }
+import ./sprites
+
+pub const width = 27
+pub const height = 20
+
+const muted = Style { color: :rgb(150, 148, 180) }
+const heading = Style { color: sprites.brass, bold: true }
+const warning = Style { color: sprites.alarm, bold: true }
+const cheer = Style { color: :rgb(255, 250, 205), bold: true }
+
+table symbol(mirrors: Mirrors) -> Str {
+  :vertical   => "|"
+  :horizontal => "-"
+  :rising     => "/"
+  :falling    => "\\"
+  :cross      => "+"
+  :diagonals  => "X"
+  :star       => "*"
+}
+
+table noun(obstacle: Obstacle) -> Str {
+  :wall    => "a wall"
+  :pit     => "an open pit"
+  :scratch => "a scratch"
+  :rim     => "the rim"
+  :exit    => "the exit"
+  :shard   => "another shard"
+  :dust    => "you"
+}
+
+table refusal(move: Move, obstacle: Obstacle) -> Text {
+  :walk       | _ => "You can't walk into {noun(obstacle)}."
+  :turn       | _ => "The tube won't turn: glass would land on {noun(obstacle)}."
+  :push(_, _) | _ => "Nothing moves: glass would hit {noun(obstacle)}."
+}
+
+fn farewell(state: App) -> Text {
+  if state.fewest_steps.size == chambers.all.size {
+    "Daylight! You drift out of the kaleidoscope, the only one of you."
+  } else if state.play.now.steps == state.chamber().solution.size {
+    "Out, without a wasted step! Enter goes on."
+  } else {
+    "Out! Enter goes on."
+  }
+}
+
+fn message(state: App) -> Run {
+  if state.has_escaped() { return Run { text: farewell(state), style: cheer } }
+  if state.play.outcome is some(:refused(move, obstructions)) {
+    return Run { text: refusal(move, obstructions[0].obstacle), style: warning }
+  }
+
+  Run { text: state.chamber().advice }
+}
+
+// The mirrors of each notch, with the active ones in brackets.
+fn dial(shown: Scene) {
+  var runs: List<Run> = [Run { text: "Mirrors ", style: muted }]
+  for notch, mirrors in shown.layout.notches {
+    runs.push(
+      if notch == shown.notch {
+        Run { text: "[{symbol(mirrors)}]", style: Style { color: sprites.silver, bold: true } }
+      } else {
+        Run { text: " {symbol(mirrors)} ", style: muted }
+      }
+    )
+  }
+
+  ui.styled_text(runs)
+}
+
+fn fact(title: Str, value: Str) {
+  ui.styled_text([Run { text: title.pad_end(8), style: muted }, Run { text: value }])
+}
+
+// A mark for each chamber: a star if it was escaped in par, and a diamond if that took longer.
+fn progress(state: App) -> Text {
+  var marks = ""
+  for at, puzzle in chambers.all {
+    marks.add(match state.fewest_steps.get(at + 1) {
+      none => "·"
+      some(steps) => if steps == puzzle.solution.size { "★" } else { "◆" }
+    })
+  }
+
+  marks
+}
+
+pub fn show(state: App) {
+  position = state.play.now
+  ui.column(width: :fixed(width), gap: 1, () => {
+    ui.column(() => {
+      ui.label("Inside the Kaleidoscope", style: muted)
+      ui.label("{state.number}. {state.chamber().name}", style: heading)
+    })
+
+    ui.column(() => {
+      dial(position.board.scene)
+      fact("Steps", "{position.steps} (par {state.chamber().solution.size})")
+      fact("Escaped", progress(state))
+    })
+
+    ui.column(height: :fixed(4), () => ui.styled_text([message(state)]))
+    ui.column(() => {
+      fact("Arrows", "move and push")
+      fact("u", "undo")
+      fact("r", "restart")
+      fact("n, p", "next, previous")
+      fact("q", "quit")
+    })
+  })
+}
