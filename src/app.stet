@@ -3,12 +3,19 @@ import ./chamber { Chamber }
 import ./chambers
 import ./geometry { Direction }
 import ./play { Play }
+import ./scene { Obstruction, Scene }
 
 pub type ChamberNumber = Int where 1 <= it <= chambers.all.size, "there's no such chamber"
+
+// In every mode but `playing`, the player's own try is left as it is.
+pub type Mode =
+  | playing
+  | peeking  // at what the next mirrors would show
 
 pub type App {
   pub readonly number: ChamberNumber,
   pub readonly play: Play,
+  pub readonly mode: Mode = :playing,
   pub readonly fewest_steps: Map<ChamberNumber, Size> = Map(),  // for each chamber that was escaped
 }
 
@@ -36,4 +43,28 @@ pub fn App.restart(edit self) { @play.restart() }
 pub fn App.change_chamber(edit self, offset: Int) {
   @number = (@number - 1 + offset).floor_mod(chambers.all.size) + 1
   @play = new_play(@number)
+}
+
+pub fn App.can_peek(self) -> Bool { @chamber().notches.size > 1 and not @has_escaped() }
+
+pub fn App.peek(edit self) {
+  if @can_peek() { @mode = :peeking }
+}
+
+pub fn App.resume(edit self) { @mode = :playing }
+
+// The scene to draw, and what to highlight in it.
+pub fn App.sight(self) -> (Scene, List<Obstruction>) {
+  match @mode {
+    :playing => (@play.now.board.scene, @play.obstructions())
+    :peeking => preview_turn(@play.now.board.scene)
+  }
+}
+
+fn preview_turn(now: Scene) -> (Scene, List<Obstruction>) {
+  turned = Scene { ..now, notch: now.next_notch() }
+
+  // The dust will be on the rim by then, so it isn't in the way.
+  obstructions = turned.obstructions().filter(found => found.obstacle is not :dust)
+  (if obstructions.is_empty() { turned.settled() } else { turned }, obstructions)
 }

@@ -5,7 +5,7 @@ import ./app { App }
 import ./board { Move }
 import ./chambers
 import ./geometry { Mirrors }
-import ./scene { Obstacle, Scene }
+import ./scene { Obstacle, Obstruction, Scene }
 import ./sprites
 
 pub const width = 27
@@ -52,9 +52,14 @@ fn farewell(state: App) -> Text {
   }
 }
 
-fn message(state: App) -> Run {
+fn message(state: App, obstructions: [Obstruction]) -> Run {
+  if state.mode is :peeking {
+    [first, ..] = obstructions else return Run { text: "This is what the next mirrors would show." }
+    return Run { text: refusal(:turn, first.obstacle), style: warning }
+  }
+
   if state.has_escaped() { return Run { text: farewell(state), style: cheer } }
-  if state.play.outcome is some(:refused(move, obstructions)) {
+  if state.play.outcome is some(:refused(move, _)) {
     return Run { text: refusal(move, obstructions[0].obstacle), style: warning }
   }
 
@@ -94,8 +99,19 @@ fn progress(state: App) -> Text {
   marks
 }
 
+fn keys(state: App) {
+  if state.mode is not :playing { return fact("Any key", "back to your game") }
+
+  fact("Arrows", "move and push")
+  if state.can_peek() { fact("Space", "see next mirrors") }
+  fact("u", "undo")
+  fact("r", "restart")
+  fact("n, p", "next, previous")
+  fact("q", "quit")
+}
+
 pub fn show(state: App) {
-  position = state.play.now
+  (shown, obstructions) = state.sight()
   ui.column(width: :fixed(width), gap: 1, () => {
     ui.column(() => {
       ui.label("Inside the Kaleidoscope", style: muted)
@@ -103,18 +119,12 @@ pub fn show(state: App) {
     })
 
     ui.column(() => {
-      dial(position.board.scene)
-      fact("Steps", "{position.steps} (par {state.chamber().solution.size})")
+      dial(shown)
+      fact("Steps", "{state.play.now.steps} (par {state.chamber().solution.size})")
       fact("Escaped", progress(state))
     })
 
-    ui.column(height: :fixed(4), () => ui.styled_text([message(state)]))
-    ui.column(() => {
-      fact("Arrows", "move and push")
-      fact("u", "undo")
-      fact("r", "restart")
-      fact("n, p", "next, previous")
-      fact("q", "quit")
-    })
+    ui.column(height: :fixed(3), () => ui.styled_text([message(state, obstructions)]))
+    ui.column(() => keys(state))
   })
 }

@@ -1,6 +1,7 @@
 // One try at a chamber, with its history.
 import ./board { Board, Outcome }
 import ./geometry { Direction }
+import ./scene { Obstruction }
 
 pub data Position { board: Board, steps: Size }
 
@@ -11,6 +12,11 @@ pub type Play {
 }
 
 pub fn Play.new(take start: Board) -> Play { Play { now: Position { board: start, steps: 0 } } }
+
+// What refused the latest step, if anything did.
+pub fn Play.obstructions(self) -> List<Obstruction> {
+  if @outcome is some(:refused(_, obstructions)) { obstructions } else { [] }
+}
 
 // Once the dust is out, this does nothing.
 pub fn Play.step(edit self, direction: Direction) {

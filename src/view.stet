@@ -29,14 +29,24 @@ fn handle_play(edit state: App) {
   if is_typed("r") { state.restart() }
   if is_typed("n") or (state.has_escaped() and ui.is_pressed(:enter)) { state.change_chamber(1) }
   if is_typed("p") { state.change_chamber(-1) }
+  if ui.is_pressed(:char(' ')) { state.peek() }
+  if is_typed("q") { ui.quit() }
+}
+
+// Any key goes back to the game, and does nothing else. Keys such as Ctrl-C keep their meaning.
+fn resume_at_any_key(edit state: App) {
+  ui.intercept_keys(event => {
+    :key(_, :plain) = event else return false
+    state.resume()
+    true
+  })
 }
 
 fn stage(state: App, columns: Size, rows: Size) {
-  shown = state.play.now.board.scene
+  (shown, highlights) = state.sight()
   scale = picture.scale_for(shown.layout.radius, columns - panel.width - 1, rows)
     else return ui.text("This window is too small. Enlarge it, or press q to quit.")
 
-  highlights = if state.play.outcome is some(:refused(_, obstructions)) { obstructions } else { [] }
   side = 2 * shown.layout.radius + 1
   picture_width = side * scale.columns
   height = max(side * scale.rows, panel.height)
@@ -52,8 +62,7 @@ fn stage(state: App, columns: Size, rows: Size) {
 
 // This runs several times for each key or timer, so the state only changes inside a handler.
 pub fn show(edit state: App) {
-  handle_play(edit state)
-  if is_typed("q") { ui.quit() }
+  if state.mode is :playing { handle_play(edit state) } else { resume_at_any_key(edit state) }
 
   ui.column(height: :fill, style: Style { color: sprites.white, background: sprites.night }, () => {
     ui.with_size((columns, rows) => stage(state, columns, rows))

@@ -1,3 +1,4 @@
+import random
 import extra/tui { Frame }
 import ./chambers
 
@@ -68,6 +69,35 @@ test "the whole game can be played on 80 by 24, with nothing cut off" {
     expect opening.contains("EXIT") and opening.contains("quit") and not opening.contains("…")
     ending = sitting.press(solution_keys(number)).text()
     expect ending.contains(if number == chambers.all.size { "Daylight!" } else { "Out, without" })
+  }
+}
+
+test "Space shows the next mirrors, and any key goes back without moving" {
+  expect screen_after(9, "").contains("[|] \\")
+  expect screen_after(9, " ").contains("| [\\]")
+  expect screen_after(9, each("  ", " d", " q")) == screen_after(9, "")
+  expect screen_after(1, " ") == screen_after(1, "")
+}
+
+test "a peek foretells each step onto the rim, refused or not" (
+  number: app.ChamberNumber,
+  seed: u64,
+) {
+  var state = App.new(number), rng = random.new(seed)
+  for _ in 0..200 {
+    if state.has_escaped() { return }
+    state.peek()
+    (foreseen, warnings) = state.sight()
+    state.resume()
+    state.step(Direction.all[rng.below(4)])
+    (seen, highlights) = state.sight()
+    match state.play.outcome {
+      some(:made(:turn)) => expect warnings.is_empty()
+        and seen.shards == foreseen.shards
+        and seen.notch == foreseen.notch
+      some(:refused(:turn, _)) => expect highlights == warnings
+      else => {}
+    }
   }
 }
 
