@@ -10,7 +10,8 @@ pub type ChamberNumber = Int where 1 <= it <= chambers.all.size, "there's no suc
 // In every mode but `playing`, the player's own try is left as it is.
 pub type Mode =
   | playing
-  | peeking  // at what the next mirrors would show
+  | peeking         // at what the next mirrors would show
+  | watching(Play)  // the stored solution
 
 pub type App {
   pub readonly number: ChamberNumber,
@@ -51,14 +52,32 @@ pub fn App.peek(edit self) {
   if @can_peek() { @mode = :peeking }
 }
 
+pub fn App.watch_solution(edit self) { @mode = :watching(new_play(@number)) }
+
+pub fn App.is_replay_running(self) -> Bool {
+  @mode is :watching(replay) and not replay.now.board.has_escaped()
+}
+
+pub fn App.advance_replay(edit self) {
+  solution = @chamber().solution_steps()
+  if edit @mode is :watching(replay) and solution.get(replay.now.steps) is some(direction) {
+    replay.step(direction)
+  }
+}
+
 pub fn App.resume(edit self) { @mode = :playing }
 
 // The scene to draw, and what to highlight in it.
 pub fn App.sight(self) -> (Scene, List<Obstruction>) {
   match @mode {
     :playing => (@play.now.board.scene, @play.obstructions())
+    :watching(replay) => (replay.now.board.scene, [])
     :peeking => preview_turn(@play.now.board.scene)
   }
+}
+
+pub fn App.steps_shown(self) -> Size {
+  if @mode is :watching(replay) { replay.now.steps } else { @play.now.steps }
 }
 
 fn preview_turn(now: Scene) -> (Scene, List<Obstruction>) {

@@ -52,18 +52,19 @@ fn farewell(state: App) -> Text {
   }
 }
 
+fn complaint(move: Move, obstructions: [Obstruction]) -> Run {
+  Run { text: refusal(move, obstructions[0].obstacle), style: warning }
+}
+
 fn message(state: App, obstructions: [Obstruction]) -> Run {
-  if state.mode is :peeking {
-    [first, ..] = obstructions else return Run { text: "This is what the next mirrors would show." }
-    return Run { text: refusal(:turn, first.obstacle), style: warning }
+  match state.mode {
+    :playing if state.has_escaped() => Run { text: farewell(state), style: cheer }
+    :playing if state.play.outcome is some(:refused(move, _)) => complaint(move, obstructions)
+    :playing => Run { text: state.chamber().advice }
+    :peeking if obstructions.is_empty() => Run { text: "This is what the next mirrors would show." }
+    :peeking => complaint(:turn, obstructions)
+    :watching(_) => Run { text: "This is the stored solution. Your own try is kept for you." }
   }
-
-  if state.has_escaped() { return Run { text: farewell(state), style: cheer } }
-  if state.play.outcome is some(:refused(move, _)) {
-    return Run { text: refusal(move, obstructions[0].obstacle), style: warning }
-  }
-
-  Run { text: state.chamber().advice }
 }
 
 // The mirrors of each notch, with the active ones in brackets.
@@ -107,6 +108,7 @@ fn keys(state: App) {
   fact("u", "undo")
   fact("r", "restart")
   fact("n, p", "next, previous")
+  fact("v", "view the solution")
   fact("q", "quit")
 }
 
@@ -120,7 +122,7 @@ pub fn show(state: App) {
 
     ui.column(() => {
       dial(shown)
-      fact("Steps", "{state.play.now.steps} (par {state.chamber().solution.size})")
+      fact("Steps", "{state.steps_shown()} (par {state.chamber().solution.size})")
       fact("Escaped", progress(state))
     })
 

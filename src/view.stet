@@ -7,6 +7,8 @@ import ./panel
 import ./picture
 import ./sprites
 
+const replay_pace = 300ms
+
 table keys_for(direction: Direction) -> (Key, Str) {
   :up    => (:up, "wk")
   :down  => (:down, "sj")
@@ -30,6 +32,7 @@ fn handle_play(edit state: App) {
   if is_typed("n") or (state.has_escaped() and ui.is_pressed(:enter)) { state.change_chamber(1) }
   if is_typed("p") { state.change_chamber(-1) }
   if ui.is_pressed(:char(' ')) { state.peek() }
+  if is_typed("v") { state.watch_solution() }
   if is_typed("q") { ui.quit() }
 }
 
@@ -63,6 +66,7 @@ fn stage(state: App, columns: Size, rows: Size) {
 // This runs several times for each key or timer, so the state only changes inside a handler.
 pub fn show(edit state: App) {
   if state.mode is :playing { handle_play(edit state) } else { resume_at_any_key(edit state) }
+  if state.is_replay_running() and ui.every("replay", replay_pace) { state.advance_replay() }
 
   ui.column(height: :fill, style: Style { color: sprites.white, background: sprites.night }, () => {
     ui.with_size((columns, rows) => stage(state, columns, rows))

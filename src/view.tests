@@ -101,6 +101,20 @@ test "a peek foretells each step onto the rim, refused or not" (
   }
 }
 
+test "the stored solution plays to the exit, and leaves the player's try and marks alone" {
+  number = each(1..=chambers.all.size)
+  var sitting = Sitting.new(number)
+  _ = sitting.press("av")
+  for _ in sitting.state.chamber().solution_steps() {
+    expect sitting.state.is_replay_running()
+    sitting.session.advance(replay_pace)
+    _ = sitting.render()
+  }
+
+  expect sitting.state.mode is :watching(replay) and replay.now.board.has_escaped()
+  expect sitting.press("x").text() == screen_after(number, "a")
+}
+
 test "a window that's too small says so" {
   var sitting = Sitting.new(1)
   sitting.session.resize((40, 10))
