@@ -12,6 +12,7 @@ pub type Mode =
   | playing
   | peeking         // at what the next mirrors would show
   | watching(Play)  // the stored solution
+  | reading_help
 
 pub type App {
   pub readonly number: ChamberNumber,
@@ -65,12 +66,14 @@ pub fn App.advance_replay(edit self) {
   }
 }
 
+pub fn App.open_help(edit self) { @mode = :reading_help }
+
 pub fn App.resume(edit self) { @mode = :playing }
 
 // The scene to draw, and what to highlight in it.
 pub fn App.sight(self) -> (Scene, List<Obstruction>) {
   match @mode {
-    :playing => (@play.now.board.scene, @play.obstructions())
+    :playing | :reading_help => (@play.now.board.scene, @play.obstructions())
     :watching(replay) => (replay.now.board.scene, [])
     :peeking => preview_turn(@play.now.board.scene)
   }

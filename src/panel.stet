@@ -60,7 +60,7 @@ fn message(state: App, obstructions: [Obstruction]) -> Run {
   match state.mode {
     :playing if state.has_escaped() => Run { text: farewell(state), style: cheer }
     :playing if state.play.outcome is some(:refused(move, _)) => complaint(move, obstructions)
-    :playing => Run { text: state.chamber().advice }
+    :playing | :reading_help => Run { text: state.chamber().advice }
     :peeking if obstructions.is_empty() => Run { text: "This is what the next mirrors would show." }
     :peeking => complaint(:turn, obstructions)
     :watching(_) => Run { text: "This is the stored solution. Your own try is kept for you." }
@@ -109,6 +109,7 @@ fn keys(state: App) {
   fact("r", "restart")
   fact("n, p", "next, previous")
   fact("v", "view the solution")
+  fact("?", "what's what")
   fact("q", "quit")
 }
 

@@ -83,7 +83,7 @@ fn sprite_at(shown: Scene, cell: Cell) -> Sprite {
   sprites.standing_glass(glass.hue, glass.cells.has(cell), joins, ground)
 }
 
-fn put_sprite(edit frame: Frame, column: Int, row: Int, sprite: Sprite, scale: Scale) {
+pub fn put_sprite(edit frame: Frame, column: Int, row: Int, sprite: Sprite, scale: Scale) {
   match scale {
     :small => frame.put(column, row, sprite.shape.small, sprite.style)
     :large => {

@@ -3,6 +3,7 @@ import extra/term_ui as ui
 import extra/tui { Key, Style }
 import ./app { App }
 import ./geometry { Direction }
+import ./help
 import ./panel
 import ./picture
 import ./sprites
@@ -33,6 +34,7 @@ fn handle_play(edit state: App) {
   if is_typed("p") { state.change_chamber(-1) }
   if ui.is_pressed(:char(' ')) { state.peek() }
   if is_typed("v") { state.watch_solution() }
+  if ui.is_pressed(:char('?')) { state.open_help() }
   if is_typed("q") { ui.quit() }
 }
 
@@ -63,12 +65,23 @@ fn stage(state: App, columns: Size, rows: Size) {
   })
 }
 
+fn help_page(columns: Size, rows: Size) {
+  margins = (max(columns - help.width, 0) / 2, max(rows - help.height, 0) / 2)
+  ui.column(padding: margins, () => help.show(if rows >= help.height { :large } else { :small }))
+}
+
 // This runs several times for each key or timer, so the state only changes inside a handler.
 pub fn show(edit state: App) {
   if state.mode is :playing { handle_play(edit state) } else { resume_at_any_key(edit state) }
   if state.is_replay_running() and ui.every("replay", replay_pace) { state.advance_replay() }
 
   ui.column(height: :fill, style: Style { color: sprites.white, background: sprites.night }, () => {
-    ui.with_size((columns, rows) => stage(state, columns, rows))
+    ui.with_size((columns, rows) => {
+      if state.mode is :reading_help {
+        help_page(columns, rows)
+      } else {
+        stage(state, columns, rows)
+      }
+    })
   })
 }

@@ -115,6 +115,15 @@ test "the stored solution plays to the exit, and leaves the player's try and mar
   expect sitting.press("x").text() == screen_after(number, "a")
 }
 
+test "? shows the whole legend, until a key is pressed" {
+  var sitting = Sitting.new(1)
+  sitting.session.resize(each((80, 24), (60, 16)))
+  game = sitting.render().text()
+  page = sitting.press("?").text()
+  expect page.contains("A scratch.") and page.contains("Press any key")
+  expect sitting.press("\r").text() == game
+}
+
 test "a window that's too small says so" {
   var sitting = Sitting.new(1)
   sitting.session.resize((40, 10))

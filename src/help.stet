@@ -1,0 +1,42 @@
+// The page that says what everything is.
+import extra/term_ui as ui
+import extra/tui { Style }
+import ./picture { Scale }
+import ./sprites { Joins, Sprite }
+
+pub const width = 64
+pub const height = 24
+
+const ground = sprites.dark_floor
+
+const legend: List<(Sprite, Text)> = [
+  (sprites.dust(ground), "You, a speck of dust. You have no double."),
+  (sprites.exit, "The way out."),
+  (sprites.standing_glass(:ruby, true, Joins {}, ground), "A true shard. Walk into it to push it."),
+  (
+    sprites.standing_glass(:ruby, false, Joins {}, ground),
+    "A reflection. Push one, and all move or none does.",
+  ),
+  (sprites.pit, "A pit. You can't cross until glass fills it."),
+  (sprites.sunk_glass(:ruby, true), "Sunk glass. A dot marks the true piece."),
+  (sprites.scratch(ground), "A scratch. It stops glass, but not you."),
+  (sprites.seam(:cross, ground), "The active mirrors. Anything can cross them."),
+  (sprites.rim, "The rim. Step onto it to change the mirrors."),
+]
+
+pub fn show(scale: Scale) {
+  ui.label("Inside the Kaleidoscope", style: Style { color: sprites.brass, bold: true })
+  ui.label("")
+  for (sprite, meaning) in legend {
+    ui.row(gap: 2, () => {
+      ui.canvas(width: :fixed(scale.columns), height: :fixed(scale.rows), (edit frame) => {
+        picture.put_sprite(edit frame, 0, 0, sprite, scale)
+      })
+
+      ui.text(meaning, width: :fill)
+    })
+  }
+
+  ui.label("")
+  ui.text("Move with the arrows, WASD or hjkl. Escape in par for a ★.\nPress any key to go back.")
+}
