@@ -11,7 +11,7 @@ import ./sprites
 pub const width = 27
 pub const height = 20
 
-const muted = Style { color: :rgb(150, 148, 180) }
+const muted = Style { color: :rgb(165, 165, 165) }
 const heading = Style { color: sprites.brass, bold: true }
 const warning = Style { color: sprites.alarm, bold: true }
 const cheer = Style { color: :rgb(255, 250, 205), bold: true }

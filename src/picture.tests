@@ -12,7 +12,7 @@ fn small_picture(shown: Scene, highlights: [Obstruction]) -> Frame {
 
 test "each kind of thing has its own shape" {
   shown = plan.parse("# > #\n. @ R\no x o", [:vertical])
-  expect small_picture(shown, []).text().lines() == ["▓▓>>▓▓", "▒▒@ ██", "()//()"]
+  expect small_picture(shown, []).text().lines() == ["▓▓>>▓▓", "▐▌@ ██", "()//()"]
 }
 
 test "a long shard is drawn as one piece" {
@@ -55,7 +55,7 @@ test "the glass on the screen is symmetrical all through each solution" {
   for direction in puzzle.solution_steps() {
     _ = played.step(direction)
     frame = small_picture(played.scene, [])
-    standing = cells_showing(frame, ['█', '▒'])
+    standing = cells_showing(frame, ['█', '▐'])
     sunk = cells_showing(frame, ['░'])
     sunk_or_hidden = cells_showing(frame, ['░', '@'])
     expect standing.size + sunk.size > 0

@@ -24,7 +24,7 @@ pub const light_floor = Color.rgb(46, 42, 82)
 
 table glass(hue: Hue) -> Color {
   :ruby     => :rgb(255, 70, 120)
-  :emerald  => :rgb(50, 225, 140)
+  :emerald  => :rgb(50, 225, 115)
   :sapphire => :rgb(70, 160, 255)
   :amethyst => :rgb(205, 120, 255)
 }
@@ -36,10 +36,11 @@ table deep_glass(hue: Hue) -> Color {
   :amethyst => :rgb(55, 28, 75)
 }
 
-pub const wall = painted(shape("▓▓▓▓", "▓▓▓▓", "▓▓"), :rgb(108, 108, 140), :rgb(80, 80, 110))
-pub const pit = painted(shape("╭──╮", "╰──╯", "()"), :rgb(120, 110, 150), :rgb(0, 0, 0))
+// Walls and pits are plain gray. With any tint, 16 colors would make them as blue as the floor.
+pub const wall = painted(shape("▓▓▓▓", "▓▓▓▓", "▓▓"), :rgb(122, 122, 122), light_floor)
+pub const pit = painted(shape("╭──╮", "╰──╯", "()"), :rgb(140, 140, 140), :rgb(0, 0, 0))
 pub const rim = painted(shape("╬╬╬╬", "╬╬╬╬", "╬╬"), brass, :rgb(90, 60, 15))
-pub const exit = painted(shape("EXIT", "EXIT", ">>"), night, :rgb(255, 250, 205))
+pub const exit = painted(shape("EXIT", "EXIT", ">>"), night, white)
 
 pub fn floor(ground: Color) -> Sprite { painted(shape("    ", "    ", "  "), white, ground) }
 pub fn scratch(ground: Color) -> Sprite { painted(shape(" ///", "/// ", "//"), white, ground) }
@@ -55,7 +56,7 @@ pub data Joins { up: Bool = false, down: Bool = false, left: Bool = false, right
 
 // A true piece is solid, and a reflection is hollow. Only a shard's outer corners are cut off.
 pub fn standing_glass(hue: Hue, is_true_piece: Bool, joins: Joins, ground: Color) -> Sprite {
-  core = if is_true_piece { shape("██", "██", "██") } else { shape("▛▜", "▙▟", "▒▒") }
+  core = if is_true_piece { shape("██", "██", "██") } else { shape("▛▜", "▙▟", "▐▌") }
   top = corner("▟", joins.up or joins.left) + core.top + corner("▙", joins.up or joins.right)
   bottom =
     corner("▜", joins.down or joins.left) + core.bottom + corner("▛", joins.down or joins.right)
@@ -85,6 +86,11 @@ pub fn seam(mirrors: Mirrors, ground: Color) -> Sprite {
 pub fn Sprite.highlighted(self) -> Sprite {
   Sprite {
     shape: @shape,
-    style: Style { color: alarm, background: :rgb(255, 235, 120), bold: true, reverse: true },
+    style: Style {
+      color: :rgb(255, 235, 0),
+      background: :rgb(230, 40, 0),
+      bold: true,
+      reverse: true,
+    },
   }
 }
