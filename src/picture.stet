@@ -1,4 +1,4 @@
-// Draws a scene, as large as the frame has room for.
+// Draws a scene, at one of two sizes.
 import extra/tui { Color, Frame }
 import ./geometry { Cell, Mirrors }
 import ./scene { Obstruction, Scene }
@@ -75,12 +75,19 @@ fn sprite_at(shown: Scene, cell: Cell) -> Sprite {
   terrain = terrain_at(shown, cell)
   ground = terrain.style.background
 
+  // In a peek, a reflection may fall on the dust. The glass goes on top, to keep the pattern whole.
+  if shown.shard_at(cell) is some(index) {
+    glass = shown.shards[index]
+    joins = joins_at(glass, shown.mirrors(), cell)
+    return sprites.standing_glass(glass.hue, glass.cells.has(cell), joins, ground)
+  }
+
   // Dust that has reached the exit is gone.
-  if cell == shown.dust and shown.tile_at(cell) is not :exit { return sprites.dust(ground) }
-  index = shown.shard_at(cell) else return terrain
-  glass = shown.shards[index]
-  joins = joins_at(glass, shown.mirrors(), cell)
-  sprites.standing_glass(glass.hue, glass.cells.has(cell), joins, ground)
+  if cell == shown.dust and shown.tile_at(cell) is not :exit {
+    sprites.dust(ground)
+  } else {
+    terrain
+  }
 }
 
 pub fn put_sprite(edit frame: Frame, column: Int, row: Int, sprite: Sprite, scale: Scale) {

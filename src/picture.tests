@@ -28,6 +28,11 @@ test "only the obstruction is highlighted" {
   expect ui.highlighted_text(frame).trim() == "//"
 }
 
+test "the dust doesn't hide a reflection in a peek" {
+  shown = plan.parse("# > #\n@ x R\n# # #", [:vertical])
+  expect small_picture(shown, []).text().lines()[1] == "▐▌//██"
+}
+
 test "the picture shrinks to fit" {
   expect scale_for(6, 52, 24) == :large
   expect scale_for(6, 51, 24) == :small and scale_for(6, 52, 23) == :small
