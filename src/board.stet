@@ -1,5 +1,4 @@
-// The rules of play. A Board holds a scene that's possible, and `step` is the only way to change
-// it.
+// The rules of play. A Board holds a scene that's possible, which only `step` can change.
 import ./geometry { Cell, Direction, Symmetry }
 import ./scene { Obstruction, Scene }
 import ./shard { Shard }
@@ -7,6 +6,7 @@ import ./shard { Shard }
 pub type Board { pub readonly scene: Scene }
   // No glass, true or reflected, is in a wall, on a scratch, in another shard or on the dust.
   claim @scene.is_clear()
+  // The dust isn't in a wall or an open pit.
   claim @scene.bears_dust(@scene.dust)
 
 pub type Move =
@@ -58,6 +58,13 @@ fn move_to(before: Scene, target: Cell) -> Move {
 
 // The scene that a move would lead to if nothing were in its way.
 fn attempt(before: Scene, move: Move, direction: Direction) -> Scene {
+  claim identical(result.layout, before.layout)
+    and result.dust.is_one_step_from(before.dust, direction)
+  claim result.notch
+    == if move is :turn { (before.notch + 1) % before.layout.notches.size } else { before.notch }
+  claim moves_only_what_is_pushed(before, result, move, direction)
+  claim every at, was in before.shards { result.shards[at].is_sunk == was.is_sunk }
+
   var after = Scene { ..before, dust: before.dust.neighbor(direction) }
   match move {
     :walk => {}
@@ -111,6 +118,15 @@ pub fn Board.step(edit self, direction: Direction) -> Outcome {
     @scene.dust.is_one_step_from(before.dust, direction)
       and is_move_to(before, ahead, made)
       and moves_only_what_is_pushed(before, @scene, made, direction)
+  }
+
+  // Glass only sinks into pits, and never comes out again.
+  claim every at, now in @scene.shards {
+    if before.shards[at].is_sunk {
+      now == before.shards[at]
+    } else {
+      not now.is_sunk or every cell in now.cells { before.tile_at(cell) is :pit }
+    }
   }
 
   // The tube turns one notch when the dust steps onto the rim, and at no other time.

@@ -36,6 +36,12 @@ fn Scene.is_open_pit(self, cell: Cell) -> Bool {
 }
 
 pub fn Scene.bears_dust(self, cell: Cell) -> Bool {
+  claim result == match @tile_at(cell) {
+    :floor | :scratch | :rim | :exit => true
+    :pit => any shard in @shards { shard.is_sunk and shard.covers(@mirrors(), cell) }
+    :wall | :outside => false
+  }
+
   not (@tile_at(cell) is :wall | :outside) and not @is_open_pit(cell)
 }
 
