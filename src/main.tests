@@ -36,3 +36,23 @@ test "it says so if there's no terminal" {
   Terminal.attached = false
   expect main() == 1 and Log.lines.any(line => line.contains("can't use the terminal"))
 }
+
+test "a number chooses the first chamber" {
+  run_as_written()
+  Env.arguments = ["9"]
+  Stdin.after(1s, "q")
+  expect main() == 0 and Stdout.out.contains("The Brass Rim")
+}
+
+test "a chamber that doesn't exist is refused" {
+  run_as_written()  // A damaged argument could name a real chamber.
+  Env.arguments = [each("0", "15", "rim")]
+  expect main() == 2
+}
+
+test "Ctrl-C works in the help and during a solution" {
+  run_as_written()
+  Stdin.after(1s, each("?", "v"))
+  Stdin.after(2s, "\x03")
+  expect main() == 130 and Terminal.mode is :normal
+}
