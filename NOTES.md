@@ -30,3 +30,9 @@
 - If the next mirrors would cast a reflection onto a scratch or another shard, the step onto the rim
   is refused, just as a push is.
 - Walking along the rim doesn't change the mirrors again. Stepping off it and back on does.
+- A refused move isn't counted as a step. Its highlight stays until the next move, undo or restart.
+- A restart can be undone. Leaving a chamber discards the try at it, and the first follows the last.
+- Par is the length of the stored solution. An escape in par is marked ★, and any other ◆.
+- Watching a solution earns no mark, and keeps the player's own try. The ending is shown once every
+  chamber has been escaped in one sitting.
+- In the help, a peek or a solution, any plain key, even q, only goes back to the game.
