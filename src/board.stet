@@ -107,7 +107,11 @@ pub fn Board.step(edit self, direction: Direction) -> Outcome {
     if before.bears_dust(ahead) {
       is_move_to(before, ahead, tried) and attempt(before, tried, direction).is_explained_by(named)
     } else {
-      named.size == 1 and named[0].cell == ahead
+      tried is :walk and named.size == 1 and named[0].cell == ahead and match named[0].obstacle {
+        :wall => before.tile_at(ahead) is :wall | :outside
+        :pit => before.tile_at(ahead) is :pit
+        else => false
+      }
     }
   }
 

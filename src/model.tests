@@ -3,7 +3,7 @@
 import random
 import ./board { Board }
 import ./geometry { Cell, Direction, Mirrors }
-import ./scene { Layout, Scene, Tile }
+import ./scene { Layout, Obstacle, Obstruction, Scene, Tile }
 import ./shard { Hue, Shard }
 
 table lines_of(mirrors: Mirrors) -> Str {
@@ -46,12 +46,23 @@ fn is_hole(now: Scene, cell: Cell) -> Bool {
     and not now.shards.any(piece => piece.is_sunk and seen(now, piece).has(cell))
 }
 
-fn collisions(now: Scene) -> Set<Cell> {
+// What stops glass on a tile that this many shards would stand on.
+table stopper(tile: Tile, shards: Int, has_dust: Bool) -> Obstacle? {
+  :wall or :outside | _ | _     => :wall
+  :scratch          | _ | _     => :scratch
+  :rim              | _ | _     => :rim
+  :exit             | _ | _     => :exit
+  _                 | 1 | false => none
+  _                 | 1 | true  => :dust
+  _                 | _ | _     => :shard
+}
+
+fn collisions(now: Scene) -> Set<Obstruction> {
   standing = now.shards.filter(piece => not piece.is_sunk).map(piece => seen(now, piece))
-  Set.of(standing.join([]).filter(cell => {
-    cell == now.dust
-      or not (now.tile_at(cell) is :floor | :pit)
-      or standing.count(cells => cells.has(cell)) > 1
+  Set.of(standing.join([]).filter_map(cell => {
+    shards = standing.count(cells => cells.has(cell))
+    stopper(now.tile_at(cell), shards, cell == now.dust)
+      .map(obstacle => Obstruction { cell, obstacle })
   }))
 }
 
@@ -87,11 +98,13 @@ fn attempts(now: Scene, direction: Direction) -> List<Scene> {
   [walked]
 }
 
-// The scenes that may follow a step, each with the cells to highlight.
-fn answers(now: Scene, direction: Direction) -> List<(Scene, Set<Cell>)> {
+// The scenes that may follow a step, each with what to highlight.
+fn answers(now: Scene, direction: Direction) -> List<(Scene, Set<Obstruction>)> {
   attempts(now, direction).map(tried => {
-    blamed = if now.tile_at(tried.dust) is :wall | :outside or is_hole(now, tried.dust) {
-      Set.of([tried.dust])
+    blamed = if now.tile_at(tried.dust) is :wall | :outside {
+      Set.of([Obstruction { cell: tried.dust, obstacle: :wall }])
+    } else if is_hole(now, tried.dust) {
+      Set.of([Obstruction { cell: tried.dust, obstacle: :pit }])
     } else {
       collisions(tried)
     }
@@ -118,8 +131,10 @@ fn random_scene(edit rng: random.Rng) -> Scene {
     for cell in copies([random_cell(edit rng)], :star).join([]) { tiles[cell] = tile }
   }
 
-  scratch = random_cell(edit rng)
-  if tiles.get(scratch) is some(:floor) { tiles[scratch] = :scratch }
+  for tile in [Tile.scratch, :exit] {
+    cell = random_cell(edit rng)
+    if tiles.get(cell) is some(:floor) { tiles[cell] = tile }
+  }
 
   var shards = List<Shard>()
   for hue in Hue.all[..1 + rng.below(3)] {
@@ -156,8 +171,8 @@ test "random play matches the model" (seed: u64) {
     direction = Direction.all[rng.below(4)]
     allowed = answers(played.scene, direction)
     blamed = match played.step(direction) {
-      :made(_) => Set<Cell>()
-      :refused(_, obstructions) => Set.of(obstructions.map(found => found.cell))
+      :made(_) => Set<Obstruction>()
+      :refused(_, obstructions) => Set.of(obstructions)
     }
 
     expect allowed.has((played.scene, blamed))
