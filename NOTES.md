@@ -4,6 +4,11 @@
 - **What happens to the reflections when the mirrors change?** Shards must always match their
   reflections, so each shard has one true piece, which stays where it is. Its old reflections vanish
   and the new mirrors cast new ones. That goes for glass in a pit too, so bridges move.
+- **Which is pushed, where a shard overlaps its own reflections?** They may go different ways. If the
+  true piece is there, it takes the push, even if only a reflection under it has room. Reflections
+  look alike, so among them the push goes to the first that has room, in this order: the true piece
+  flipped in `|`, `-`, `/` or `\`, then turned by half, a quarter clockwise or a quarter the other
+  way. If none has room, the refusal shows what stops the first.
 - **Is the whole rim open?** If it were, the dust could walk around every puzzle. So walls cover most
   of it, and all of it in a chamber that has only one set of mirrors.
 - **Should progress be kept between runs?** The spec doesn't ask for it, so nothing is saved, and
@@ -23,7 +28,6 @@
 - The dust pushes one shard at a time. A shard doesn't push another.
 - Glass can't go onto the rim or the exit.
 - A shard may overlap its own reflections, so it merges with them on a mirror and can pass through.
-  Where the true piece overlaps a reflection, a push goes to the true piece.
 - A shard sinks only when all of its cells are over open pits. Until then it slides over them.
 - Sunk glass never moves or obstructs, and two sunk shards may be reflected into the same pit.
 - A shard that's left over open pits when the mirrors change sinks at once.

@@ -1,7 +1,7 @@
 // The rules of play. A Board holds a scene that's possible, which only `step` can change.
 import ./geometry { Cell, Direction, Symmetry }
 import ./scene { Obstruction, Scene }
-import ./shard { Shard }
+import ./shard { Shard, depth }
 
 pub type Board { pub readonly scene: Scene }
   // No glass, true or reflected, is in a wall, on a scratch, in another shard or on the dust.
@@ -32,7 +32,8 @@ fn enters_rim(before: Scene, target: Cell) -> Bool {
   before.tile_at(target) is :rim and before.tile_at(before.dust) is not :rim
 }
 
-// Whether stepping to `target` means making this move.
+// Whether stepping to `target` can mean making this move. There's only a choice where reflections
+// overlap, and the true piece isn't there.
 spec fn is_move_to(before: Scene, target: Cell, move: Move) -> Bool {
   match move {
     :walk => before.shard_at(target) is none and not enters_rim(before, target)
@@ -41,11 +42,24 @@ spec fn is_move_to(before: Scene, target: Cell, move: Move) -> Bool {
       and not before.shards[index].is_sunk
       and before.mirrors().links(image)
       and before.shards[index].casts(image, target)
+      and (image is :identity or not before.shards[index].cells.has(target))
+  }
+}
+
+// Whether both moves are pushes, and the first is of an image that lies above the second's.
+spec fn lies_above(first: Move, second: Move) -> Bool {
+  first is :push(_, upper) and second is :push(_, lower) and depth(upper) < depth(lower)
+}
+
+spec fn is_first_choice(before: Scene, target: Cell, move: Move) -> Bool {
+  is_move_to(before, target, move) and every other: Move {
+    if is_move_to(before, target, other) { not lies_above(other, move) }
   }
 }
 
 fn move_to(before: Scene, target: Cell) -> Move {
   claim is_move_to(before, target, result)
+  claim if before.is_clear() { is_first_choice(before, target, result) }
 
   for index, shard in before.shards {
     if not shard.is_sunk and shard.image_at(before.mirrors(), target) is some(image) {
@@ -94,6 +108,60 @@ spec fn moves_only_what_is_pushed(
   }
 }
 
+// The topmost reflection of the shard at `index` that's at `target`, and has room to be pushed.
+fn reflection_with_room(
+  before: Scene,
+  index: Size,
+  target: Cell,
+  direction: Direction,
+) -> Symmetry? {
+  require index < before.shards.size
+
+  spec glass = before.shards[index]
+  claim if result is some(image) {
+    before.mirrors().links(image)
+      and glass.casts(image, target)
+      and attempt(before, :push(index, image), direction).is_clear()
+  }
+
+  claim every other: Symmetry {
+    if before.mirrors().links(other)
+        and glass.casts(other, target)
+        and attempt(before, :push(index, other), direction).is_clear() {
+      result is some(image) and depth(image) <= depth(other)
+    }
+  }
+
+  Symmetry.all.first_where(image => {
+    before.mirrors().links(image)
+      and before.shards[index].casts(image, target)
+      and attempt(before, :push(index, image), direction).obstructions().is_empty()
+  })
+}
+
+// If `blocked` pushes a reflection, the push of the first one under it that has room.
+fn push_beneath(before: Scene, blocked: Move, target: Cell, direction: Direction) -> Move? {
+  proved require before.is_clear() and is_move_to(before, target, blocked)
+
+  claim if result is some(found) {
+    found is :push(_, _)
+      and is_move_to(before, target, found)
+      and attempt(before, found, direction).is_clear()
+  }
+
+  claim every choice: Move {
+    if choice != blocked
+        and is_move_to(before, target, choice)
+        and attempt(before, choice, direction).is_clear() {
+      result is some(found) and not lies_above(choice, found)
+    }
+  }
+
+  :push(index, top) = blocked else return none
+  if top is :identity { return none }
+  :push(index, try reflection_with_room(before, index, target, direction))
+}
+
 pub fn Board.step(edit self, direction: Direction) -> Outcome {
   spec before = old @scene
   spec ahead = before.dust.neighbor(direction)
@@ -102,16 +170,25 @@ pub fn Board.step(edit self, direction: Direction) -> Outcome {
   claim if result is :refused(_, named) { identical(self, old self) and not named.is_empty() }
 
   // It names the wall or pit ahead, or else every cell where the glass would collide and no other.
-  // So a move that has room is never refused.
   claim if result is :refused(tried, named) {
     if before.bears_dust(ahead) {
-      is_move_to(before, ahead, tried) and attempt(before, tried, direction).is_explained_by(named)
+      is_first_choice(before, ahead, tried)
+        and attempt(before, tried, direction).is_explained_by(named)
     } else {
       tried is :walk and named.size == 1 and named[0].cell == ahead and match named[0].obstacle {
         :wall => before.tile_at(ahead) is :wall | :outside
         :pit => before.tile_at(ahead) is :pit
         else => false
       }
+    }
+  }
+
+  // A move that has room is never refused. If there are several, the topmost reflection is pushed.
+  claim every choice: Move {
+    if before.bears_dust(ahead)
+        and is_move_to(before, ahead, choice)
+        and attempt(before, choice, direction).is_clear() {
+      result is :made(made) and not lies_above(choice, made)
     }
   }
 
@@ -147,10 +224,13 @@ pub fn Board.step(edit self, direction: Direction) -> Outcome {
     return :refused(:walk, [Obstruction { cell: target, obstacle }])
   }
 
-  move = move_to(@scene, target)
-  after = attempt(@scene, move, direction)
+  var move = move_to(@scene, target)
+  var after = attempt(@scene, move, direction)
   obstructions = after.obstructions()
-  if not obstructions.is_empty() { return :refused(move, obstructions) }
+  if not obstructions.is_empty() {
+    move = push_beneath(@scene, move, target, direction) else return :refused(move, obstructions)
+    after = attempt(@scene, move, direction)
+  }
 
   @scene = after.settled()
   :made(move)

@@ -69,6 +69,20 @@ test "a shard that's pushed off a mirror splits around the dust" {
   expect board.scene.shards[0].cells == [at(1, 0)]
 }
 
+test "a true piece takes the push, even if only the reflection under it has room" {
+  var board = board_of(
+    """
+      . . . . .
+      x . R R .
+      . @ R . .
+      . . . . .
+      . . . . .
+      """,
+    [:vertical],
+  )
+  expect blamed(board.step(:right)) == Set.of([(at(-2, -1), Obstacle.scratch)])
+}
+
 test "a reflection can't be pushed onto the dust" {
   var board = board_of(
     """

@@ -1,5 +1,5 @@
 import ./board { Board }
-import ./geometry { Direction }
+import ./geometry { Cell, Direction }
 
 // The fewest steps to the exit, by a breadth-first search, or none if there's no way out.
 fn fewest_steps(puzzle: Chamber) -> Int? {
@@ -51,4 +51,23 @@ test "a chamber that has several notches can't be left without turning the tube"
   if puzzle.notches.size == 1 { return }
   jammed = Chamber { ..puzzle, notches: [puzzle.notches[0]] }
   expect fewest_steps(jammed) is none
+}
+
+fn after_steps(number: Int, steps: Str) -> Board {
+  puzzle = Chamber { ..all[number - 1], solution: steps }
+  var played = puzzle.start()
+  for direction in puzzle.solution_steps() { _ = played.step(direction) }
+  played
+}
+
+test "a scratch that stops the upper of two reflections doesn't stop a push of the lower" {
+  var played = after_steps(13, "urrdldluurulllddr")
+  expect played.step(:right) == :made(:push(0, :right_turn))
+  expect played.scene.shards[0].cells == [Cell { x: 3, y: 1 }, Cell { x: 3, y: 2 }]
+}
+
+test "where two reflections both have room, the upper is pushed" {
+  var played = after_steps(14, "ruudrddlurulrrlrlrllududrdl")
+  expect played.step(:left) == :made(:push(3, :flip_horizontal))
+  expect played.scene.shards[3].cells == [Cell { x: -1, y: 4 }]
 }

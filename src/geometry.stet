@@ -21,6 +21,7 @@ pub spec fn Cell.is_one_step_from(self, start: Cell, direction: Direction) -> Bo
 }
 
 // A way in which one sector repeats another. A turn is a reflection of a reflection.
+// The order matters: where a shard's images overlap, an earlier one lies on top of a later one.
 pub type Symmetry =
   | identity
   | flip_vertical    // in the mirror |

@@ -70,27 +70,58 @@ fn shifted(cells: [Cell], direction: Direction) -> List<Cell> {
   cells.map(cell => Cell { x: cell.x + direction.dx, y: cell.y + direction.dy })
 }
 
-// What a step would lead to with nothing in the way. Where two reflections overlap, either may be
-// pushed.
-fn attempts(now: Scene, direction: Direction) -> List<Scene> {
-  var walked = Scene { ..now, dust: shifted([now.dust], direction)[0] }
-  var pushes = List<Scene>()
-  for index, piece in now.shards {
-    if piece.is_sunk { continue }
+// Where each copy of a figure has the cell (2, 1), from the copy that lies on top downward.
+const stacking: List<(Int, Int)> = [
+  (2, 1),
+  (-2, 1),
+  (2, -1),
+  (-1, -2),
+  (1, 2),
+  (-2, -1),
+  (-1, 2),
+  (1, -2),
+]
+
+// The way that a true piece would go, for each of its copies that can be pushed at `target`.
+fn ways_to_go(
+  piece: Shard,
+  mirrors: Mirrors,
+  target: Cell,
+  direction: Direction,
+) -> List<Direction> {
+  if piece.cells.has(target) { return [direction] }
+
+  size = piece.cells.size
+  var ways = List<Direction>()
+  for (x, y) in stacking {
     for way in Direction.all {
-      if piece.cells.has(walked.dust) and way != direction { continue }
-      for both in copies(piece.cells + shifted(piece.cells, way), now.mirrors()) {
-        from = both[..piece.cells.size]
-        if from.has(walked.dust) and shifted(from, direction) == both[piece.cells.size..] {
-          var pushed = walked
-          pushed.shards[index].cells = shifted(piece.cells, way)
-          pushes.push(pushed)
+      figure = piece.cells + shifted(piece.cells, way) + [Cell { x: 2, y: 1 }]
+      for cells in copies(figure, mirrors) {
+        (from, to) = (cells[..size], cells[size..2 * size])
+        if cells[2 * size] == Cell { x, y }
+            and from.has(target)
+            and shifted(from, direction) == to {
+          ways.push(way)
         }
       }
     }
   }
 
-  if not pushes.is_empty() { return pushes }
+  ways
+}
+
+// What a step could lead to with nothing in the way, starting with the first choice.
+fn attempts(now: Scene, direction: Direction) -> List<Scene> {
+  var walked = Scene { ..now, dust: shifted([now.dust], direction)[0] }
+  for index, piece in now.shards {
+    if piece.is_sunk or not seen(now, piece).has(walked.dust) { continue }
+    return ways_to_go(piece, now.mirrors(), walked.dust, direction).map(way => {
+      var pushed = walked
+      pushed.shards[index].cells = shifted(piece.cells, way)
+      pushed
+    })
+  }
+
   if now.tile_at(walked.dust) is :rim and now.tile_at(now.dust) is not :rim {
     walked.notch = (now.notch + 1) % now.layout.notches.size
   }
@@ -98,25 +129,25 @@ fn attempts(now: Scene, direction: Direction) -> List<Scene> {
   [walked]
 }
 
-// The scenes that may follow a step, each with what to highlight.
-fn answers(now: Scene, direction: Direction) -> List<(Scene, Set<Obstruction>)> {
-  attempts(now, direction).map(tried => {
-    blamed = if now.tile_at(tried.dust) is :wall | :outside {
-      Set.of([Obstruction { cell: tried.dust, obstacle: :wall }])
-    } else if is_hole(now, tried.dust) {
-      Set.of([Obstruction { cell: tried.dust, obstacle: :pit }])
-    } else {
-      collisions(tried)
-    }
+// The scene that follows a step, and what to highlight in it.
+fn answer(now: Scene, direction: Direction) -> (Scene, Set<Obstruction>) {
+  cell = shifted([now.dust], direction)[0]
+  if now.tile_at(cell) is :wall | :outside {
+    return (now, Set.of([Obstruction { cell, obstacle: :wall }]))
+  }
 
-    if not blamed.is_empty() { return (now, blamed) }
-    var after = tried
-    for edit piece in after.shards {
-      if seen(tried, piece).all(cell => is_hole(tried, cell)) { piece.is_sunk = true }
-    }
+  if is_hole(now, cell) { return (now, Set.of([Obstruction { cell, obstacle: :pit }])) }
 
-    (after, blamed)
-  })
+  choices = attempts(now, direction)
+  chosen = choices.first_where(tried => collisions(tried).is_empty())
+    else return (now, collisions(choices[0]))
+
+  var after = chosen
+  for edit piece in after.shards {
+    if seen(chosen, piece).all(below => is_hole(chosen, below)) { piece.is_sunk = true }
+  }
+
+  (after, Set())
 }
 
 fn random_cell(edit rng: random.Rng) -> Cell { Cell { x: rng.below(7) - 3, y: rng.below(7) - 3 } }
@@ -164,17 +195,26 @@ fn random_board(edit rng: random.Rng) -> Board {
   }
 }
 
+fn step_beside_model(edit played: Board, direction: Direction) {
+  expected = answer(played.scene, direction)
+  blamed = match played.step(direction) {
+    :made(_) => Set<Obstruction>()
+    :refused(_, obstructions) => Set.of(obstructions)
+  }
+
+  expect (played.scene, blamed) == expected
+}
+
 test "random play matches the model" (seed: u64) {
   var rng = random.new(seed)
   var played = random_board(edit rng)
-  for _ in 0..100 {
-    direction = Direction.all[rng.below(4)]
-    allowed = answers(played.scene, direction)
-    blamed = match played.step(direction) {
-      :made(_) => Set<Obstruction>()
-      :refused(_, obstructions) => Set.of(obstructions)
-    }
+  for _ in 0..100 { step_beside_model(edit played, Direction.all[rng.below(4)]) }
+}
 
-    expect allowed.has((played.scene, blamed))
-  }
+// Random play seldom comes upon these.
+test "a push where reflections overlap matches the model" (seed: u64, direction: Direction) {
+  var rng = random.new(seed)
+  var played = random_board(edit rng)
+  while attempts(played.scene, direction).size < 2 { played = random_board(edit rng) }
+  step_beside_model(edit played, direction)
 }

@@ -11,11 +11,30 @@ pub fn Shard.casts(self, symmetry: Symmetry, cell: Cell) -> Bool {
   @cells.has(symmetry.inverse().reflect(cell))
 }
 
-// Which of the shard's images is seen at `cell`. Where several overlap, the true piece is on top.
+// How far down an image lies where several overlap. The true piece is on top.
+pub spec fn depth(image: Symmetry) -> Int {
+  match image {
+    :identity => 0
+    :flip_vertical => 1
+    :flip_horizontal => 2
+    :flip_rising => 3
+    :flip_falling => 4
+    :half_turn => 5
+    :right_turn => 6
+    :left_turn => 7
+  }
+}
+
+// The topmost of the shard's images at `cell`.
 pub fn Shard.image_at(self, mirrors: Mirrors, cell: Cell) -> Symmetry? {
   claim (result is not none)
     == any symmetry: Symmetry { mirrors.links(symmetry) and @casts(symmetry, cell) }
   claim if result is some(image) { mirrors.links(image) and @casts(image, cell) }
+  claim if result is some(image) {
+    every other: Symmetry {
+      if mirrors.links(other) and @casts(other, cell) { depth(image) <= depth(other) }
+    }
+  }
 
   Symmetry.all.first_where(symmetry => mirrors.links(symmetry) and @casts(symmetry, cell))
 }
