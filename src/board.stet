@@ -210,6 +210,14 @@ pub fn Board.step(edit self, direction: Direction) -> Outcome {
     }
   }
 
+  // A shard sinks exactly when a move leaves all of it over open pits.
+  claim if result is :made(_) {
+    every at, now in @scene.shards {
+      now.is_sunk
+        == (before.shards[at].is_sunk or before.are_open_pits(@scene.mirrors(), now.cells))
+    }
+  }
+
   // The tube turns one notch when the dust steps onto the rim, and at no other time.
   claim identical(@scene.layout, before.layout)
   claim if before.tile_at(before.dust) is not :rim and before.tile_at(@scene.dust) is :rim {
@@ -234,4 +242,20 @@ pub fn Board.step(edit self, direction: Direction) -> Outcome {
 
   @scene = after.settled()
   :made(move)
+}
+
+// No standing glass, true or reflected, is ever where it can't be. This shares none of the
+// functions that look for collisions, so a slip in one of those can't weaken it.
+pub proof fn glass_is_never_misplaced(played: Board, index: Size, cell: Cell, image: Symmetry) {
+  spec now = played.scene
+  spec active = now.layout.notches[now.notch]
+
+  require index < now.shards.size and not now.shards[index].is_sunk
+  require now.shards[index].cells.has(cell) and active.links(image)
+
+  claim now.layout.tiles.get(image.reflect(cell)) is some(:floor | :pit)
+  claim image.reflect(cell) != now.dust
+  claim every at, other in now.shards {
+    at == index or other.is_sunk or not other.covers(active, image.reflect(cell))
+  }
 }

@@ -17,3 +17,9 @@ test "a malformed plan is refused" {
   expect parse("?", [:star]) fails :unknown_symbol('?')
   expect parse(each(".", "@ . @\n. . .\n. . ."), [:star]) fails :not_one_dust
 }
+
+test "a wall, a pit, the rim or a gap needs a twin in each mirror" {
+  symbol = each("#", "o", "=", " ")
+  drawing = ". {symbol} . . .\n. . . . .\n. . @ . .\n. . . . .\n. . . . ."
+  expect parse(drawing, [each(Mirrors.all)]) fails :asymmetric(_)
+}

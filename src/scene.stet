@@ -1,6 +1,6 @@
 // All that's in a chamber at one moment. A scene may be impossible, with glass in a wall, say.
 // That's how a move is judged: by looking for obstructions in the scene that it would lead to.
-import ./geometry { Cell, Mirrors }
+import ./geometry { Cell, Mirrors, Symmetry }
 import ./shard { Shard }
 
 pub type Tile = outside | wall | floor | pit | scratch | rim | exit
@@ -23,6 +23,12 @@ pub fn Scene.tile_at(self, cell: Cell) -> Tile { @layout.tiles.get(cell) else :o
 
 // The position in `shards` of the shard that stands at `cell`, itself or as a reflection.
 pub fn Scene.shard_at(self, cell: Cell) -> Size? {
+  claim (result is none)
+    == every shard in @shards { shard.is_sunk or not shard.covers(@mirrors(), cell) }
+  claim if result is some(at) {
+    not @shards[at].is_sunk and @shards[at].covers(@mirrors(), cell)
+  }
+
   @shards.find_where(shard => shard.stands_at(@mirrors(), cell))
 }
 
@@ -155,12 +161,34 @@ pub fn Scene.obstructions(self) -> List<Obstruction> {
   obstructions
 }
 
+// Whether each of the cells is a pit that no sunk shard fills, when these mirrors are active.
+pub spec fn Scene.are_open_pits(self, mirrors: Mirrors, cells: [Cell]) -> Bool {
+  every cell in cells {
+    @tile_at(cell) is :pit
+      and every shard in @shards { not (shard.is_sunk and shard.covers(mirrors, cell)) }
+  }
+}
+
+// Where the pits are symmetrical, a true piece that's over open pits has every reflection over
+// them.
+pub proof fn reflections_sink_alike(now: Scene, glass: Shard, image: Symmetry, cell: Cell) {
+  require now.mirrors().links(image) and glass.cells.has(cell)
+  require if now.tile_at(cell) is :pit { now.tile_at(image.reflect(cell)) is :pit }
+  require now.are_open_pits(now.mirrors(), glass.cells)
+
+  claim now.are_open_pits(now.mirrors(), [image.reflect(cell)])
+}
+
 // The scene after each shard that's wholly over open pits has dropped into them.
 pub fn Scene.settled(self) -> Scene {
   claim identical(result, Scene { ..self, shards: result.shards })
   claim result.shards.size == @shards.size
   claim every at, shard in @shards {
     result.shards[at] == shard or result.shards[at] == Shard { ..shard, is_sunk: true }
+  }
+
+  claim every at, shard in @shards {
+    result.shards[at].is_sunk == (shard.is_sunk or @are_open_pits(@mirrors(), shard.cells))
   }
 
   claim if @is_clear() { result.is_clear() }
