@@ -47,28 +47,48 @@ pub fn App.change_chamber(edit self, offset: Int) {
   @play = new_play(@number)
 }
 
+spec fn App.differs_only_in_mode(self, before: App) -> Bool {
+  identical(self, App { ..before, mode: @mode })
+}
+
 pub fn App.can_peek(self) -> Bool { @chamber().notches.size > 1 and not @has_escaped() }
 
 pub fn App.peek(edit self) {
+  claim @differs_only_in_mode(old self)
+
   if @can_peek() { @mode = :peeking }
 }
 
-pub fn App.watch_solution(edit self) { @mode = :watching(new_play(@number)) }
+pub fn App.watch_solution(edit self) {
+  claim @differs_only_in_mode(old self)
+
+  @mode = :watching(new_play(@number))
+}
 
 pub fn App.is_replay_running(self) -> Bool {
   @mode is :watching(replay) and not replay.now.board.has_escaped()
 }
 
 pub fn App.advance_replay(edit self) {
+  claim @differs_only_in_mode(old self)
+
   solution = @chamber().solution_steps()
   if edit @mode is :watching(replay) and solution.get(replay.now.steps) is some(direction) {
     replay.step(direction)
   }
 }
 
-pub fn App.open_help(edit self) { @mode = :reading_help }
+pub fn App.open_help(edit self) {
+  claim @differs_only_in_mode(old self)
 
-pub fn App.resume(edit self) { @mode = :playing }
+  @mode = :reading_help
+}
+
+pub fn App.resume(edit self) {
+  claim @differs_only_in_mode(old self)
+
+  @mode = :playing
+}
 
 // The scene to draw, and what to highlight in it.
 pub fn App.sight(self) -> (Scene, List<Obstruction>) {
@@ -89,4 +109,22 @@ fn preview_turn(now: Scene) -> (Scene, List<Obstruction>) {
   // The dust will be on the rim by then, so it isn't in the way.
   obstructions = turned.obstructions().filter(found => found.obstacle is not :dust)
   (if obstructions.is_empty() { turned.settled() } else { turned }, obstructions)
+}
+
+// After a step, what's to be drawn is the board's own answer: its scene, and all that it blames.
+pub fn step_is_shown(before: App, direction: Direction) -> ProofOnly<Bool> {
+  require before.mode is :playing and not before.has_escaped()
+
+  claim result
+
+  var judged = copy before.play.now.board, after = copy before
+  outcome = judged.step(direction)
+  after.step(direction)
+  (shown, highlights) = after.sight()
+  proof_only(
+    identical(shown, judged.scene) and after.play.outcome == outcome and match outcome {
+      :made(_) => highlights.is_empty()
+      :refused(_, named) => highlights == named
+    }
+  )
 }

@@ -10,8 +10,30 @@ pub type Play {
   pub readonly past: List<Position> = [],
   pub readonly outcome: Outcome? = none,  // of the latest step, unless something has happened since
 }
+  // A position that has no steps is the one that the try began with, and that's never forgotten.
+  claim @start().steps == 0
+  claim if @now.steps == 0 { identical(@now, @start()) }
+  claim every position in @past {
+    if position.steps == 0 { identical(position, @start()) }
+  }
+  claim every method { identical(@start(), (old self).start()) }
 
-pub fn Play.new(take start: Board) -> Play { Play { now: Position { board: start, steps: 0 } } }
+pub spec fn Play.start(self) -> Position {
+  if @past.is_empty() { @now } else { @past[0] }
+}
+
+// Whether this try is `before` with one more position, which an undo would take off.
+spec fn Play.follows(self, before: Play) -> Bool { identical(@past, before.past + [before.now]) }
+
+spec fn Play.stands_as(self, before: Play) -> Bool {
+  identical(@now, before.now) and identical(@past, before.past)
+}
+
+pub fn Play.new(take start: Board) -> Play {
+  claim result.past.is_empty() and identical(result.start().board, old start)
+
+  Play { now: Position { board: start, steps: 0 } }
+}
 
 // What refused the latest step, if anything did.
 pub fn Play.obstructions(self) -> List<Obstruction> {
@@ -20,6 +42,12 @@ pub fn Play.obstructions(self) -> List<Obstruction> {
 
 // Once the dust is out, this does nothing.
 pub fn Play.step(edit self, direction: Direction) {
+  claim if not (old @now).board.has_escaped() and @outcome is some(:made(_)) {
+    @follows(old self) and @now.steps == old @now.steps + 1
+  } else {
+    @stands_as(old self)
+  }
+
   if @now.board.has_escaped() { return }
 
   var next = Position { ..@now, steps: @now.steps + 1 }
@@ -29,12 +57,18 @@ pub fn Play.step(edit self, direction: Direction) {
 }
 
 pub fn Play.undo(edit self) {
+  claim if (old @past).is_empty() { @stands_as(old self) } else { (old self).follows(self) }
+  claim @outcome is none
+
   @outcome = none
   if @past.pop() is some(previous) { @now = previous }
 }
 
 // A restart goes into the history like a move, so a slip of the finger loses nothing.
 pub fn Play.restart(edit self) {
+  claim identical(@now, (old self).start()) and @outcome is none
+  claim if old @now.steps == 0 { @stands_as(old self) } else { @follows(old self) }
+
   @outcome = none
   if @now.steps > 0 {
     start = @past[0]
