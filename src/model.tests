@@ -6,7 +6,7 @@ import ./geometry { Cell, Direction, Mirrors }
 import ./scene { Layout, Obstacle, Obstruction, Scene, Tile }
 import ./shard { Hue, Shard }
 
-table lines_of(mirrors: Mirrors) -> Str {
+pub table lines_of(mirrors: Mirrors) -> Str {
   :vertical   => "|"
   :horizontal => "-"
   :rising     => "/"
@@ -16,7 +16,7 @@ table lines_of(mirrors: Mirrors) -> Str {
   :star       => "|-/\\"
 }
 
-fn bounce(cell: Cell, line: Char) -> Cell {
+pub fn bounce(cell: Cell, line: Char) -> Cell {
   match line {
     '|' => Cell { x: -cell.x, y: cell.y }
     '-' => Cell { x: cell.x, y: -cell.y }
@@ -39,7 +39,7 @@ fn copies(figure: [Cell], mirrors: Mirrors) -> List<List<Cell>> {
   found
 }
 
-fn seen(now: Scene, piece: Shard) -> List<Cell> { copies(piece.cells, now.mirrors()).join([]) }
+pub fn seen(now: Scene, piece: Shard) -> List<Cell> { copies(piece.cells, now.mirrors()).join([]) }
 
 fn is_hole(now: Scene, cell: Cell) -> Bool {
   now.tile_at(cell) is :pit

@@ -1,7 +1,9 @@
 import extra/term_ui as ui
 import ./chambers
 import ./geometry { Symmetry }
+import ./looks
 import ./plan
+import ./scene { Obstacle }
 
 fn small_picture(shown: Scene, highlights: [Obstruction]) -> Frame {
   side = 2 * shown.layout.radius + 1
@@ -68,5 +70,38 @@ test "the glass on the screen is symmetrical all through each solution" {
       expect standing.all(cell => standing.has(symmetry.reflect(cell)))
       expect sunk.all(cell => sunk_or_hidden.has(symmetry.reflect(cell)))
     }
+  }
+}
+
+fn expect_drawn(shown: Scene, highlights: [Obstruction], lit: [Cell]) {
+  side = 2 * shown.layout.radius + 1
+  for scale in Scale.all {
+    var frame = Frame.new((side * scale.columns, side * scale.rows))
+    draw(edit frame, shown, highlights, scale)
+    looks.expect_picture(frame, frame.columns, scale, shown, Set.of(lit))
+  }
+}
+
+test "every cell has the right shape and color, all through each solution" {
+  puzzle = chambers.all[each(0..chambers.all.size)]
+  var played = puzzle.start()
+  for direction in puzzle.solution_steps() {
+    _ = played.step(direction)
+    expect_drawn(played.scene, [], [])
+  }
+}
+
+test "each mirror is drawn on the cells that it runs through" {
+  bare = ". @ . . .\n" + ". . . . .\n".repeat(4)
+  expect_drawn(plan.parse(bare, [each(Mirrors.all)]), [], [])
+}
+
+test "every obstruction lights up, whatever it is and whatever is drawn there" {
+  shown = plan.parse("# > #\n. @ R\no x o", [:vertical])
+  obstacle = each(Obstacle.all)
+  cells = shown.layout.tiles.keys()
+  for count in 0..=cells.size {
+    lit = cells[..count]
+    expect_drawn(shown, lit.map(cell => Obstruction { cell, obstacle }), lit)
   }
 }

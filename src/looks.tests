@@ -1,0 +1,122 @@
+// Checks a picture cell by cell against how a scene should look. It shares nothing with the code
+// that draws, and takes its reflections from the plain model.
+import extra/tui { Color, Frame, Style }
+import ./geometry { Cell, Mirrors }
+import ./model
+import ./picture { Scale }
+import ./scene { Scene, Tile }
+import ./shard { Hue }
+
+// Each look is the two rows of a large cell and then a small cell, with a bar between them.
+table tile_look(tile: Tile) -> Str {
+  :outside or :floor => "    |    |  "
+  :wall              => "▓▓▓▓|▓▓▓▓|▓▓"
+  :pit               => "╭──╮|╰──╯|()"
+  :scratch           => " ///|/// |//"
+  :rim               => "╬╬╬╬|╬╬╬╬|╬╬"
+  :exit              => "EXIT|EXIT|>>"
+}
+
+table mirror_look(lines: Str) -> Str {
+  ""    => "    |    |  "
+  "|"   => " ⢸⡇ | ⢸⡇ |⢸⡇"
+  "-"   => "⣀⣀⣀⣀|⠉⠉⠉⠉|⠶⠶"
+  "/"   => "  ⡠⠊|⡠⠊  |⡠⠊"
+  "\\"  => "⠑⢄  |  ⠑⢄|⠑⢄"
+  "|-"  => "⣀⣸⣇⣀|⠉⢹⡏⠉|⢾⡷"
+  "/\\" => "⠑⢄⡠⠊|⡠⠊⠑⢄|⡱⢎"
+  else  => "⣑⣼⣧⣊|⡩⢻⡟⢍|⣿⣿"
+}
+
+// A mirror runs through the cells that are their own reflections in it.
+fn mirrors_through(cell: Cell, mirrors: Mirrors) -> Text {
+  var lines = ""
+  for line in model.lines_of(mirrors).chars {
+    if model.bounce(cell, line) == cell { lines.push_char(line) }
+  }
+
+  lines
+}
+
+fn corner(glass: [Cell], cell: Cell, dx: Int, dy: Int, cut: Str) -> Text {
+  beside = [Cell { ..cell, x: cell.x + dx }, Cell { ..cell, y: cell.y + dy }]
+  if beside.any(other => glass.has(other)) { "█" } else { cut }
+}
+
+fn standing_look(glass: [Cell], cell: Cell, is_true: Bool) -> Text {
+  (top, bottom, small) = if is_true { ("██", "██", "██") } else { ("▛▜", "▙▟", "▐▌") }
+  upper = corner(glass, cell, -1, -1, "▟") + top + corner(glass, cell, 1, -1, "▙")
+  lower = corner(glass, cell, -1, 1, "▜") + bottom + corner(glass, cell, 1, 1, "▛")
+  "{upper}|{lower}|{small}"
+}
+
+// Paints from the bottom up: the tiles, sunk glass, the dust and standing glass.
+fn looks_of(shown: Scene) -> Map<Cell, (Text, Hue?)> {
+  var looks = Map<Cell, (Text, Hue?)>()
+  for cell, tile in shown.layout.tiles {
+    lines = mirrors_through(cell, shown.mirrors())
+    looks[cell] = (if tile is :floor { mirror_look(lines) } else { tile_look(tile) }, none)
+  }
+
+  for piece in shown.shards.filter(piece => piece.is_sunk).reversed() {
+    for cell in model.seen(shown, piece) {
+      looks[cell] = (if piece.cells.has(cell) { "░▗▖░|░▝▘░|░▪" } else { "░░░░|░░░░|░░" }, piece.hue)
+    }
+  }
+
+  if shown.tile_at(shown.dust) is not :exit { looks[shown.dust] = ("`▄▄'|,▀▀.|@ ", none) }
+
+  for piece in shown.shards.filter(piece => not piece.is_sunk).reversed() {
+    glass = model.seen(shown, piece)
+    for cell in glass {
+      looks[cell] = (standing_look(glass, cell, piece.cells.has(cell)), piece.hue)
+    }
+  }
+
+  looks
+}
+
+// What a player would call a color.
+fn hue_of(color: Color) -> Hue? {
+  :rgb(red, green, blue) = color else return none
+  if red > max(green, blue) { return :ruby }
+  if green > max(red, blue) { return :emerald }
+  if blue > green > red { :sapphire } else if blue > red > green { :amethyst } else { none }
+}
+
+// Each character of the frame with its style, by row and then column.
+fn marks_of(frame: Frame) -> List<List<(Char, Style)>> {
+  frame.runs().map(runs => {
+    var marks = runs.flat_map(run => run.text.char_list().map(symbol => (symbol, run.style)))
+    marks.grow_to(frame.columns, (' ', Style {}))
+    marks
+  })
+}
+
+// Expects `shown` in the middle of the frame's first `columns` columns, with just `lit`
+// highlighted.
+pub fn expect_picture(frame: Frame, columns: Int, scale: Scale, shown: Scene, lit: Set<Cell>) {
+  (width, height) = if scale is :large { (4, 2) } else { (2, 1) }
+  marks = marks_of(frame)
+  for cell, (look, hue) in looks_of(shown) {
+    parts = look.split('|').list()
+    left = (columns - width) / 2 + cell.x * width
+    top = (frame.rows - height) / 2 + cell.y * height
+
+    // Half of a large cell may be cut off, but never all of one.
+    expect top + height > 0 and top < frame.rows
+    for row in max(top, 0)..min(top + height, frame.rows) {
+      var drawn = ""
+      for (symbol, style) in marks[row][left..left + width] {
+        drawn.push_char(symbol)
+        expect (cell, style.reverse) == (cell, lit.has(cell))
+        expect symbol == ' ' or style.color != style.background
+        if hue is not none and not lit.has(cell) {
+          expect (cell, hue_of(style.color)) == (cell, hue)
+        }
+      }
+
+      expect (cell, drawn[..]) == (cell, parts[if scale is :large { row - top } else { 2 }])
+    }
+  }
+}
