@@ -35,6 +35,7 @@
   is refused, just as a push is.
 - Walking along the rim doesn't change the mirrors again. Stepping off it and back on does.
 - A refused move isn't counted as a step. Its highlight stays until the next move, undo or restart.
+- Beyond the rim is a wall that isn't drawn. Walking into it highlights the dust's own cell.
 - A restart can be undone. Leaving a chamber discards the try at it, and the first follows the last.
 - Par is the length of the stored solution. An escape in par is marked ★, and any other ◆.
 - Watching a solution earns no mark, and keeps the player's own try. The ending is shown once every

@@ -53,6 +53,16 @@ test "a chamber that has several notches can't be left without turning the tube"
   expect fewest_steps(jammed) is none
 }
 
+// There would be no cell to highlight for glass that was stopped by the outside.
+test "glass can't reach the edge of a chamber" {
+  start = all[each(0..all.size)].start().scene
+  for cell, tile in start.layout.tiles {
+    if tile is :floor | :pit {
+      expect Direction.all.all(direction => start.tile_at(cell.neighbor(direction)) is not :outside)
+    }
+  }
+}
+
 fn after_steps(number: Int, steps: Str) -> Board {
   puzzle = Chamber { ..all[number - 1], solution: steps }
   var played = puzzle.start()

@@ -100,11 +100,20 @@ pub fn put_sprite(edit frame: Frame, column: Int, row: Int, sprite: Sprite, scal
   }
 }
 
+// Nothing is drawn beyond the rim, so what stops the dust there is shown on the dust's own cell.
+fn cell_to_light(shown: Scene, found: Obstruction) -> Cell {
+  // A highlight always lands on the picture.
+  claim if shown.bears_dust(shown.dust) { shown.layout.tiles.has(result) }
+
+  if shown.tile_at(found.cell) is :outside { shown.dust } else { found.cell }
+}
+
 // Draws the scene in the middle of the frame.
 pub fn draw(edit frame: Frame, shown: Scene, highlights: [Obstruction], scale: Scale) {
+  lit = highlights.map(found => cell_to_light(shown, found))
   for cell, _ in shown.layout.tiles {
     var sprite = sprite_at(shown, cell)
-    if highlights.any(found => found.cell == cell) { sprite = sprite.highlighted() }
+    if lit.has(cell) { sprite = sprite.highlighted() }
     column = (frame.columns - scale.columns) / 2 + cell.x * scale.columns
     row = (frame.rows - scale.rows) / 2 + cell.y * scale.rows
     put_sprite(edit frame, column, row, sprite, scale)

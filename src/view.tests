@@ -45,6 +45,13 @@ test "a far-off scratch is highlighted and named, until the next move" {
   expect ui.highlighted_text(sitting.press("a")).is_blank()
 }
 
+test "walking off the rim, where no wall is drawn, highlights the dust" {
+  var sitting = Sitting.new(9)
+  refused = sitting.press("dww")
+  expect refused.text().contains("walk into a wall")
+  expect ui.highlighted_text(refused).words().list() == ["`▄▄'", ",▀▀."]
+}
+
 test "undo and restart go back" {
   expect screen_after(1, each("dwuu", "dwz\x7f", "dwr")) == screen_after(1, "")
 }
