@@ -35,9 +35,13 @@
   is refused, just as a push is.
 - Walking along the rim doesn't change the mirrors again. Stepping off it and back on does.
 - A refused move isn't counted as a step. Its highlight stays until the next move, undo or restart.
+- A highlight is on each cell where the collision would be, though what would collide may not be
+  there yet. The message names just one of the obstacles.
+- Glass that overhangs an open pit can't be pushed at that cell, since the dust would fall in.
 - Beyond the rim is a wall that isn't drawn. Walking into it highlights the dust's own cell.
 - A restart can be undone. Leaving a chamber discards the try at it, and the first follows the last.
 - Par is the length of the stored solution. An escape in par is marked ★, and any other ◆.
 - Watching a solution earns no mark, and keeps the player's own try. The ending is shown once every
   chamber has been escaped in one sitting.
+- In a short window, the list of keys is cut off before the steps, the marks or the message are.
 - In the help, a peek or a solution, any plain key, even q, only goes back to the game.

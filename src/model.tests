@@ -41,7 +41,7 @@ fn copies(figure: [Cell], mirrors: Mirrors) -> List<List<Cell>> {
 
 pub fn seen(now: Scene, piece: Shard) -> List<Cell> { copies(piece.cells, now.mirrors()).join([]) }
 
-fn is_hole(now: Scene, cell: Cell) -> Bool {
+pub fn is_hole(now: Scene, cell: Cell) -> Bool {
   now.tile_at(cell) is :pit
     and not now.shards.any(piece => piece.is_sunk and seen(now, piece).has(cell))
 }
@@ -57,7 +57,7 @@ table stopper(tile: Tile, shards: Int, has_dust: Bool) -> Obstacle? {
   _                 | _ | _     => :shard
 }
 
-fn collisions(now: Scene) -> Set<Obstruction> {
+pub fn collisions(now: Scene) -> Set<Obstruction> {
   standing = now.shards.filter(piece => not piece.is_sunk).map(piece => seen(now, piece))
   Set.of(standing.join([]).filter_map(cell => {
     shards = standing.count(cells => cells.has(cell))
@@ -66,7 +66,7 @@ fn collisions(now: Scene) -> Set<Obstruction> {
   }))
 }
 
-fn shifted(cells: [Cell], direction: Direction) -> List<Cell> {
+pub fn shifted(cells: [Cell], direction: Direction) -> List<Cell> {
   cells.map(cell => Cell { x: cell.x + direction.dx, y: cell.y + direction.dy })
 }
 
@@ -129,8 +129,17 @@ fn attempts(now: Scene, direction: Direction) -> List<Scene> {
   [walked]
 }
 
+pub fn dropped(now: Scene) -> Scene {
+  var after = now
+  for edit piece in after.shards {
+    if seen(now, piece).all(cell => is_hole(now, cell)) { piece.is_sunk = true }
+  }
+
+  after
+}
+
 // The scene that follows a step, and what to highlight in it.
-fn answer(now: Scene, direction: Direction) -> (Scene, Set<Obstruction>) {
+pub fn answer(now: Scene, direction: Direction) -> (Scene, Set<Obstruction>) {
   cell = shifted([now.dust], direction)[0]
   if now.tile_at(cell) is :wall | :outside {
     return (now, Set.of([Obstruction { cell, obstacle: :wall }]))
@@ -142,12 +151,7 @@ fn answer(now: Scene, direction: Direction) -> (Scene, Set<Obstruction>) {
   chosen = choices.first_where(tried => collisions(tried).is_empty())
     else return (now, collisions(choices[0]))
 
-  var after = chosen
-  for edit piece in after.shards {
-    if seen(chosen, piece).all(below => is_hole(chosen, below)) { piece.is_sunk = true }
-  }
-
-  (after, Set())
+  (dropped(chosen), Set())
 }
 
 fn random_cell(edit rng: random.Rng) -> Cell { Cell { x: rng.below(7) - 3, y: rng.below(7) - 3 } }

@@ -113,15 +113,16 @@ fn keys(state: App) {
   fact("q", "quit")
 }
 
-pub fn show(state: App) {
+// In a short window the blank lines go first, and then the end of the list of keys.
+pub fn show(state: App, rows: Size) {
   (shown, obstructions) = state.sight()
-  ui.column(width: :fixed(width), gap: 1, () => {
-    ui.column(() => {
+  ui.column(width: :fixed(width), gap: if rows < height { 0 } else { 1 }, () => {
+    ui.column(height: :fixed(2), () => {
       ui.label("Inside the Kaleidoscope", style: muted)
       ui.label("{state.number}. {state.chamber().name}", style: heading)
     })
 
-    ui.column(() => {
+    ui.column(height: :fixed(3), () => {
       dial(shown)
       fact("Steps", "{state.steps_shown()} (par {state.chamber().solution.size})")
       fact("Escaped", progress(state))

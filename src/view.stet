@@ -61,7 +61,7 @@ fn stage(state: App, columns: Size, rows: Size) {
       width: :fixed(picture_width),
       (edit frame) => picture.draw(edit frame, shown, highlights, scale),
     )
-    panel.show(state)
+    panel.show(state, rows)
   })
 }
 

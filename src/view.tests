@@ -1,31 +1,10 @@
 import random
-import extra/tui { Frame }
 import ./chambers
-
-type Sitting { state: App, session: ui.Session = ui.Session.new((80, 24)) }
-
-fn Sitting.new(number: Int) -> Sitting { Sitting { state: App.new(number) } }
-
-fn Sitting.render(edit self) -> Frame {
-  @session.render((edit provider) => with ui.View = edit provider { show(edit @state) })
-}
-
-fn Sitting.press(edit self, keys: Str) -> Frame {
-  @session.send_keys(keys)
-  @render()
-}
+import ./sitting { Sitting, solution_keys }
 
 fn screen_after(number: Int, keys: Str) -> Text {
   var sitting = Sitting.new(number)
   sitting.press(keys).text()
-}
-
-fn solution_keys(number: Int) -> Text {
-  chambers.all[number - 1].solution
-    .replace("u", "w")
-    .replace("d", "s")
-    .replace("l", "a")
-    .replace("r", "d")
 }
 
 test "the arrows, WASD and hjkl all move" {

@@ -1,0 +1,151 @@
+// Types at the game, and compares the picture and the words on its screen with the plain model.
+import extra/tui { Frame }
+import ./chambers
+import ./geometry { Cell, Direction }
+import ./looks
+import ./model
+import ./picture { Scale }
+import ./scene { Obstacle, Obstruction, Scene }
+import ./sitting { Sitting }
+
+// The two sizes that README.md promises.
+table Window | columns: Int | rows: Int | scale: Scale {
+  usual      | 80           | 24        | :large
+  smallest   | 54           | 13        | :small
+}
+
+const panel_columns = 28
+
+table key_for(direction: Direction) -> Str {
+  :up    => "w"
+  :down  => "s"
+  :left  => "a"
+  :right => "d"
+}
+
+table name_of(obstacle: Obstacle) -> Str {
+  :wall    => "a wall"
+  :pit     => "an open pit"
+  :scratch => "a scratch"
+  :rim     => "the rim"
+  :exit    => "the exit"
+  :shard   => "another shard"
+  :dust    => "you"
+}
+
+fn Window.open(self, number: Int) -> Sitting {
+  var game = Sitting.new(number)
+  game.session.resize((@columns, @rows))
+  game
+}
+
+// Expects this picture, and a dial that has its mirrors in brackets.
+fn Window.expect_screen(self, frame: Frame, shown: Scene, blamed: Set<Obstruction>) {
+  lit = blamed.map(found => if shown.layout.tiles.has(found.cell) {
+    found.cell
+  } else {
+    shown.dust
+  })
+
+  looks.expect_picture(frame, @columns - panel_columns, @scale, shown, Set.of(lit))
+
+  active = match model.lines_of(shown.mirrors()) {
+    "|-" => "+"
+    "/\\" => "X"
+    "|-/\\" => "*"
+    else => model.lines_of(shown.mirrors())
+  }
+
+  words = panel_words(frame)
+  expect words.contains("[{active}]") and words.count("[") == 1
+}
+
+// The words beside the picture, with a space wherever they're wrapped.
+fn panel_words(frame: Frame) -> Text {
+  text = frame.text()
+  (before_title, _) = text.cut_text("Inside the Kaleidoscope")
+  left = (before_title.lines().last() else "").char_count()
+  var panel = ""
+  for line in text.lines() {
+    for column, symbol in line.char_list() {
+      if column >= left { panel.push_char(symbol) }
+    }
+
+    panel.push(' ')
+  }
+
+  panel.words().list().join(" ")
+}
+
+fn opening_of_refusal(now: Scene, direction: Direction) -> Str {
+  ahead = model.shifted([now.dust], direction)[0]
+  has_glass = now.shards.any(piece => not piece.is_sunk and model.seen(now, piece).has(ahead))
+  if has_glass and not model.is_hole(now, ahead) {
+    "Nothing moves: glass would hit"
+  } else if now.tile_at(ahead) is :rim {
+    "The tube won't turn: glass would land on"
+  } else {
+    "You can't walk into"
+  }
+}
+
+// Expects the panel to name one of the things in the way, or nothing if there are none.
+fn expect_complaint(frame: Frame, opening: Str, blamed: Set<Obstruction>) {
+  words = panel_words(frame)
+  named = Obstacle.all.filter(obstacle => words.contains("{opening} {name_of(obstacle)}."))
+  expect named.size == min(blamed.size, 1)
+  expect named.all(obstacle => blamed.any(found => found.obstacle == obstacle))
+}
+
+// Takes a step in the game and in the model's scene, and expects the screen to show the model's
+// answer.
+fn Window.step_both(self, edit game: Sitting, edit now: Scene, direction: Direction) -> Frame {
+  (after, blamed) = model.answer(now, direction)
+  frame = game.press(key_for(direction))
+  @expect_screen(frame, after, blamed)
+  expect_complaint(frame, opening_of_refusal(now, direction), blamed)
+  now = after
+  frame
+}
+
+test "each refusal along each solution is highlighted and named, until the next move" {
+  (window, number) = (each(Window.all), each(1..=chambers.all.size))
+  puzzle = chambers.all[number - 1]
+  var game = window.open(number), now = puzzle.start().scene
+  var frame = game.render()
+  for steps, onward in puzzle.solution_steps() {
+    expect panel_words(frame).contains("Steps {steps} (par {puzzle.solution.size})")
+    expect panel_words(frame).contains(puzzle.advice)
+    for direction in Direction.all {
+      is_refused = not model.answer(now, direction).1.is_empty()
+      if is_refused { _ = window.step_both(edit game, edit now, direction) }
+    }
+
+    frame = window.step_both(edit game, edit now, onward)
+  }
+}
+
+test "each kind of obstacle is highlighted, and has its own sentence" {
+  window = each(Window.all)
+  (number, keys, sentence) = each(
+    (1, "a", "You can't walk into a wall."),
+    (9, "dww", "You can't walk into a wall."),
+    (6, "a", "You can't walk into an open pit."),
+    (5, "s", "Nothing moves: glass would hit a wall."),
+    (4, "w", "Nothing moves: glass would hit a scratch."),
+    (13, "a", "Nothing moves: glass would hit the rim."),
+    (2, "assddwdssww", "Nothing moves: glass would hit the exit."),
+    (2, "ds", "Nothing moves: glass would hit another shard."),
+    (6, "dassdwdwwsaaawdwdssss", "Nothing moves: glass would hit you."),
+    (14, "awwsw", "The tube won't turn: glass would land on a scratch."),
+    (13, "wdsass", "The tube won't turn: glass would land on another shard."),
+  )
+
+  var game = window.open(number), now = chambers.all[number - 1].start().scene
+  for key in keys.chars {
+    direction = Direction.all.first_where(way => key_for(way) == "{key}") else panic("not a step")
+    _ = window.step_both(edit game, edit now, direction)
+  }
+
+  expect panel_words(game.render()).contains(sentence)
+}

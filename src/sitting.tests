@@ -1,0 +1,27 @@
+// Runs the view with no terminal, for the tests that type at it.
+import extra/term_ui as ui
+import extra/tui { Frame }
+import ./app { App }
+import ./chambers
+import ./view
+
+pub data Sitting { state: App, session: ui.Session = ui.Session.new((80, 24)) }
+
+pub fn Sitting.new(number: Int) -> Sitting { Sitting { state: App.new(number) } }
+
+pub fn Sitting.render(edit self) -> Frame {
+  @session.render((edit provider) => with ui.View = edit provider { view.show(edit @state) })
+}
+
+pub fn Sitting.press(edit self, keys: Str) -> Frame {
+  @session.send_keys(keys)
+  @render()
+}
+
+pub fn solution_keys(number: Int) -> Text {
+  chambers.all[number - 1].solution
+    .replace("u", "w")
+    .replace("d", "s")
+    .replace("l", "a")
+    .replace("r", "d")
+}
