@@ -149,3 +149,55 @@ test "each kind of obstacle is highlighted, and has its own sentence" {
 
   expect panel_words(game.render()).contains(sentence)
 }
+
+test "a replay shows each position of the solution in turn, and then stays on the last" {
+  (window, number) = (each(Window.all), each(1..=chambers.all.size))
+  puzzle = chambers.all[number - 1]
+  var game = window.open(number), now = puzzle.start().scene
+
+  // This try ends in a refusal, whose highlight mustn't show in the replay.
+  own_try = game.press("d".repeat(13))
+  expect not game.state.play.obstructions().is_empty()
+
+  var frame = game.press("v")
+  window.expect_screen(frame, now, Set())
+  for steps, direction in puzzle.solution_steps() {
+    game.session.advance(300ms)
+    frame = game.render()
+    now = model.answer(now, direction).0
+    window.expect_screen(frame, now, Set())
+    expect panel_words(frame).contains("Steps {steps + 1} (")
+    expect panel_words(frame).contains("This is the stored solution.")
+  }
+
+  expect now.tile_at(now.dust) == :exit
+  game.session.advance(1m)
+  expect game.render().runs() == frame.runs()
+  expect game.press("q").runs() == own_try.runs() and not game.session.has_quit()
+}
+
+test "a peek shows the next mirrors and what would stop them, all through each solution" {
+  number = each(1..=chambers.all.size)
+  puzzle = chambers.all[number - 1]
+  if puzzle.notches.size == 1 { return }
+
+  window = Window.usual
+  var game = window.open(number), now = puzzle.start().scene
+  for direction in puzzle.solution_steps() {
+    turned = Scene { ..now, notch: (now.notch + 1) % puzzle.notches.size }
+    var blamed = model.collisions(turned)
+    blamed.retain(found => found.obstacle is not :dust)
+
+    frame = game.press(" ")
+    window.expect_screen(
+      frame,
+      if blamed.is_empty() { model.dropped(turned) } else { turned },
+      blamed,
+    )
+    expect_complaint(frame, "The tube won't turn: glass would land on", blamed)
+    expect panel_words(frame).contains("the next mirrors would show") == blamed.is_empty()
+
+    _ = game.press(" ")
+    _ = window.step_both(edit game, edit now, direction)
+  }
+}
