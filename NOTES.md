@@ -40,7 +40,8 @@
 - Glass that overhangs an open pit can't be pushed at that cell, since the dust would fall in.
 - Beyond the rim is a wall that isn't drawn. Walking into it highlights the dust's own cell.
 - A restart can be undone. Leaving a chamber discards the try at it, and the first follows the last.
-- Par is the length of the stored solution. An escape in par is marked ★, and any other ◆.
+- Par is the length of the stored solution. An escape in par is marked ★, and any other ◆. A chamber
+  keeps its best mark through an undo, a restart or a visit to another.
 - Watching a solution earns no mark, and keeps the player's own try. The ending is shown once every
   chamber has been escaped in one sitting.
 - In a short window, the list of keys is cut off before the steps, the marks or the message are.

@@ -1,12 +1,13 @@
 // Types at the game, and compares the picture and the words on its screen with the plain model.
 import extra/tui { Frame }
+import ./app { ChamberNumber }
 import ./chambers
 import ./geometry { Cell, Direction }
 import ./looks
 import ./model
 import ./picture { Scale }
 import ./scene { Obstacle, Obstruction, Scene }
-import ./sitting { Sitting }
+import ./sitting { Sitting, solution_keys }
 
 // The two sizes that README.md promises.
 table Window | columns: Int | rows: Int | scale: Scale {
@@ -200,4 +201,55 @@ test "a peek shows the next mirrors and what would stop them, all through each s
     _ = game.press(" ")
     _ = window.step_both(edit game, edit now, direction)
   }
+}
+
+type Action = step(Direction) | undo | restart
+type Actions = List<Action> where it.size <= 40
+
+test "u and r agree with a plain list of positions" (number: ChamberNumber, actions: Actions) {
+  window = Window.usual
+  start = chambers.all[number - 1].start().scene
+  var game = window.open(number), history: List<(Scene, Int)> = [(start, 0)]
+  for action in actions {
+    (now, steps) = history[history.size - 1]
+    key = match action {
+      :step(direction) => {
+        (after, blamed) = model.answer(now, direction)
+        if blamed.is_empty() and now.tile_at(now.dust) is not :exit {
+          history.push((after, steps + 1))
+        }
+
+        key_for(direction)
+      }
+      :undo => {
+        history.truncate(max(history.size - 1, 1))
+        "u"
+      }
+      :restart => {
+        if steps > 0 { history.push((start, 0)) }
+        "r"
+      }
+    }
+
+    frame = game.press(key)
+    (expected, count) = history[history.size - 1]
+    window.expect_screen(frame, expected, Set.of(game.state.play.obstructions()))
+    expect panel_words(frame).contains("Steps {count} (")
+  }
+}
+
+test "a restart and a whole escape can be taken back, one screen at a time" {
+  number = each(1..=chambers.all.size)
+  var game = Window.usual.open(number)
+  keys = solution_keys(number) + "r"
+
+  // An undo doesn't take a mark back, so this earns it first.
+  _ = game.press(keys)
+  var screens = List<Frame>()
+  for key in keys.chars {
+    screens.push(game.render())
+    _ = game.press("{key}")
+  }
+
+  for earlier in reverse screens { expect game.press("u").runs() == earlier.runs() }
 }
