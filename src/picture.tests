@@ -2,6 +2,7 @@ import extra/term_ui as ui
 import ./chambers
 import ./geometry { Symmetry }
 import ./looks
+import ./model
 import ./plan
 import ./scene { Obstacle }
 
@@ -103,5 +104,12 @@ test "every obstruction lights up, whatever it is and whatever is drawn there" {
   for count in 0..=cells.size {
     lit = cells[..count]
     expect_drawn(shown, lit.map(cell => Obstruction { cell, obstacle }), lit)
+  }
+}
+
+test "neighboring sectors have different shades" {
+  (mirrors, cell) = (each(Mirrors.all), each(Symmetry.all).reflect(Cell { x: 2, y: 1 }))
+  for line in model.lines_of(mirrors).chars {
+    expect ground_at(mirrors, model.bounce(cell, line)) != ground_at(mirrors, cell)
   }
 }

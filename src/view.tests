@@ -48,6 +48,23 @@ test "the best escape is the one that's marked" {
   expect sitting.press("rda" + solution_keys(1)).text().contains("★···")
 }
 
+test "each chamber keeps its own mark, and the last alone doesn't end the game" {
+  var sitting = Sitting.new(14)
+  expect sitting.press(solution_keys(14)).text().contains("Out, without")
+  expect sitting.press("\rnad" + solution_keys(2)).text().contains("Out! Enter")
+  for _ in chambers.all { expect sitting.press("n").text().contains("·◆···········★") }
+}
+
+test "leaving a chamber discards the try at it" {
+  expect screen_after(1, each("dwnp", "dwnpu")) == screen_after(1, "")
+}
+
+test "a peek is only offered in a chamber with a rim, until the dust is out" {
+  expect screen_after(9, "").contains("Space") and not screen_after(1, "").contains("Space")
+  escaped = screen_after(9, solution_keys(9))
+  expect not escaped.contains("Space") and screen_after(9, solution_keys(9) + " ") == escaped
+}
+
 test "the whole game can be played on 80 by 24, with nothing cut off" {
   var sitting = Sitting.new(1)
   for number in 1..=chambers.all.size {
@@ -108,6 +125,18 @@ test "? shows the whole legend, until a key is pressed" {
   page = sitting.press("?").text()
   expect page.contains("A scratch.") and page.contains("Press any key")
   expect sitting.press("\r").text() == game
+}
+
+test "the legend has each shape beside its meaning" {
+  var sitting = Sitting.new(1)
+  sitting.session.resize((60, 16))
+  page = sitting.press("?").text()
+  for entry in [
+    "@   You", ">>  The way out", "██  A true", "▐▌  A reflection", "()  A pit", "░▪  Sunk",
+    "//  A scratch", "⢾⡷  The active", "╬╬  The rim",
+  ] {
+    expect page.contains(entry)
+  }
 }
 
 test "a window that's too small says so" {
