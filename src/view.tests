@@ -160,3 +160,10 @@ test "any keys can be pressed on a screen of any size" (
     _ = sitting.render()
   }
 }
+
+test "a true piece that's in the way isn't drawn as a reversed block, which is blank" {
+  var sitting = Sitting.new(2)
+  sitting.session.resize((54, 13))
+  lit = ui.highlighted_text(sitting.press("ds"))
+  expect lit.words().count() == 2 and not lit.contains("██")
+}
