@@ -1,3 +1,4 @@
+import colors { ColorSupport }
 import extra/term_ui as ui
 import ./chambers
 import ./geometry { Symmetry }
@@ -111,5 +112,53 @@ test "neighboring sectors have different shades" {
   (mirrors, cell) = (each(Mirrors.all), each(Symmetry.all).reflect(Cell { x: 2, y: 1 }))
   for line in model.lines_of(mirrors).chars {
     expect ground_at(mirrors, model.bounce(cell, line)) != ground_at(mirrors, cell)
+  }
+}
+
+// What the eye gets from each character of a row, on a terminal with this palette: its shape, its
+// ink and its paper. A full block and a space are both just a patch of one color.
+fn as_seen(row: [tui.Run], palette: ColorSupport) -> List<(Char, Text, Text)> {
+  var screen = tui.Pane.new(8, 1, 0)
+  _ = screen.push(tui.format_runs(row + [tui.Run { text: "|" }], palette))
+  screen.frame(0).runs()[0].flat_map(run => {
+    var ink = "{run.style.color}".replace("usual", "light")
+    var paper = "{run.style.background}".replace("usual", "dark")
+    if run.style.reverse { swap(edit ink, edit paper) }
+    run.text.char_list().map(symbol => match symbol {
+      '█' => (' ', ink, ink)
+      ' ' => (' ', paper, paper)
+      else => (symbol, ink, paper)
+    })
+  })
+}
+
+fn appearance(sprite: Sprite, scale: Scale, palette: ColorSupport) -> List<(Char, Text, Text)> {
+  var frame = Frame.new((scale.columns, scale.rows))
+  put_sprite(edit frame, 0, 0, sprite, scale)
+  frame.runs().flat_map(row => as_seen(row, palette))
+}
+
+fn sprites_along_solutions() -> List<Sprite> {
+  var found = List<Sprite>()
+  for puzzle in chambers.all {
+    var played = puzzle.start()
+    for direction in puzzle.solution_steps() {
+      for cell, _ in played.scene.layout.tiles { found.push_unique(sprite_at(played.scene, cell)) }
+      _ = played.step(direction)
+    }
+  }
+
+  found
+}
+
+test "on any terminal, a highlighted cell looks like nothing that isn't highlighted" {
+  drawn = sprites_along_solutions()
+  for palette in [ColorSupport.no_color, :ansi16, :ansi256, :true_color] {
+    for scale in Scale.all {
+      unlit = Set.of(drawn.map(sprite => appearance(sprite, scale, palette)))
+      mistaken = drawn.filter(sprite => unlit.has(appearance(sprite.highlighted(), scale, palette)))
+      expect (palette, scale, Set.of(mistaken.map(sprite => sprite.shape.small)))
+        == (palette, scale, Set())
+    }
   }
 }
