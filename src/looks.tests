@@ -76,6 +76,10 @@ fn looks_of(shown: Scene) -> Map<Cell, (Text, Hue?)> {
   looks
 }
 
+fn lit_look(look: Str) -> Text {
+  if look == tile_look(:floor) { "!!!!|!!!!|!!" } else { look.replace("█", "■") }
+}
+
 // What a player would call a color.
 fn hue_of(color: Color) -> Hue? {
   :rgb(red, green, blue) = color else return none
@@ -99,7 +103,8 @@ pub fn expect_picture(frame: Frame, columns: Int, scale: Scale, shown: Scene, li
   (width, height) = if scale is :large { (4, 2) } else { (2, 1) }
   marks = marks_of(frame)
   for cell, (look, hue) in looks_of(shown) {
-    parts = look.split('|').list()
+    expected = if lit.has(cell) { lit_look(look) } else { look }
+    parts = expected.split('|').list()
     left = (columns - width) / 2 + cell.x * width
     top = (frame.rows - height) / 2 + cell.y * height
 

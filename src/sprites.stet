@@ -82,10 +82,19 @@ pub fn seam(mirrors: Mirrors, ground: Color) -> Sprite {
   painted(seam_shape(mirrors), silver, ground)
 }
 
+// In reverse video, a full block would pass for bare floor, and bare floor for a true piece.
+fn fit_to_reverse(row: Str) -> Text {
+  if row.is_blank() { "!".repeat(row.size) } else { row.replace("█", "■") }
+}
+
 // Reverse video marks it even where there's no color.
 pub fn Sprite.highlighted(self) -> Sprite {
   Sprite {
-    shape: @shape,
+    shape: shape(
+      fit_to_reverse(@shape.top),
+      fit_to_reverse(@shape.bottom),
+      fit_to_reverse(@shape.small),
+    ),
     style: Style {
       color: :rgb(255, 235, 0),
       background: :rgb(230, 40, 0),
