@@ -31,6 +31,20 @@ test "walking off the rim, where no wall is drawn, highlights the dust" {
   expect ui.highlighted_text(refused).words().list() == ["`▄▄'", ",▀▀."]
 }
 
+test "a true piece that's in the way isn't drawn as a reversed block, which is blank" {
+  var sitting = Sitting.new(2)
+  sitting.session.resize((54, 13))
+  lit = ui.highlighted_text(sitting.press("ds"))
+  expect lit.words().count() == 2 and not lit.contains("██")
+}
+
+test "when glass would hit the dust, the dust is highlighted" {
+  var sitting = Sitting.new(6)
+  refused = sitting.press("dassdwdwwsaaawdwdssss")
+  expect refused.text().contains("hit you")
+  expect ui.highlighted_text(refused).contains("`▄▄'")
+}
+
 test "undo and restart go back" {
   expect screen_after(1, each("dwuu", "dwz\x7f", "dwr")) == screen_after(1, "")
 }
@@ -159,11 +173,4 @@ test "any keys can be pressed on a screen of any size" (
     sitting.session.send_event(events[choice % events.size])
     _ = sitting.render()
   }
-}
-
-test "a true piece that's in the way isn't drawn as a reversed block, which is blank" {
-  var sitting = Sitting.new(2)
-  sitting.session.resize((54, 13))
-  lit = ui.highlighted_text(sitting.press("ds"))
-  expect lit.words().count() == 2 and not lit.contains("██")
 }
