@@ -89,7 +89,7 @@ fn hue_of(color: Color) -> Hue? {
 }
 
 // Each character of the frame with its style, by row and then column.
-fn marks_of(frame: Frame) -> List<List<(Char, Style)>> {
+pub fn marks_of(frame: Frame) -> List<List<(Char, Style)>> {
   frame.runs().map(runs => {
     var marks = runs.flat_map(run => run.text.char_list().map(symbol => (symbol, run.style)))
     marks.grow_to(frame.columns, (' ', Style {}))

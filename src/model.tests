@@ -190,7 +190,7 @@ fn random_scene(edit rng: random.Rng) -> Scene {
   }
 }
 
-fn random_board(edit rng: random.Rng) -> Board {
+pub fn random_board(edit rng: random.Rng) -> Board {
   loop {
     start = random_scene(edit rng)
     if collisions(start).is_empty() and start.tile_at(start.dust) is :floor {

@@ -1,7 +1,8 @@
 import colors { ColorSupport }
+import random
 import extra/term_ui as ui
 import ./chambers
-import ./geometry { Symmetry }
+import ./geometry { Direction, Symmetry }
 import ./looks
 import ./model
 import ./plan
@@ -159,6 +160,48 @@ test "on any terminal, a highlighted cell looks like nothing that isn't highligh
       mistaken = drawn.filter(sprite => unlit.has(appearance(sprite.highlighted(), scale, palette)))
       expect (palette, scale, Set.of(mistaken.map(sprite => sprite.shape.small)))
         == (palette, scale, Set())
+    }
+  }
+}
+
+fn is_there(now: Scene, obstacle: Obstacle, cell: Cell) -> Bool {
+  match obstacle {
+    :wall => now.tile_at(cell) is :wall
+    :pit => model.is_hole(now, cell)
+    :scratch => now.tile_at(cell) is :scratch
+    :rim => now.tile_at(cell) is :rim
+    :exit => now.tile_at(cell) is :exit
+    :shard => now.shards.any(piece => not piece.is_sunk and model.seen(now, piece).has(cell))
+    :dust => cell == now.dust
+  }
+}
+
+// Draws boards until a step is refused for this obstacle. Random play seldom comes upon some.
+fn random_refusal(edit rng: random.Rng, obstacle: Obstacle) -> (Scene, List<Obstruction>) {
+  loop {
+    start = model.random_board(edit rng)
+    for direction in Direction.all {
+      var played = copy start
+      if played.step(direction) is :refused(_, blamed)
+          and blamed.any(found => found.obstacle == obstacle) {
+        return (start.scene, blamed)
+      }
+    }
+  }
+}
+
+test "whatever a refusal blames is highlighted where it is now" (seed: u64, obstacle: Obstacle) {
+  var rng = random.new(seed)
+  (now, blamed) = random_refusal(edit rng, obstacle)
+  radius = now.layout.radius
+  marks = looks.marks_of(small_picture(now, blamed))
+  lit = now.layout.tiles.keys()
+    .filter(cell => marks[cell.y + radius][2 * (cell.x + radius)].1.reverse)
+  for found in blamed {
+    if now.tile_at(found.cell) is :outside {
+      expect lit.has(now.dust)
+    } else {
+      expect lit.any(cell => is_there(now, found.obstacle, cell))
     }
   }
 }
