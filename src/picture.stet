@@ -100,17 +100,23 @@ pub fn put_sprite(edit frame: Frame, column: Int, row: Int, sprite: Sprite, scal
   }
 }
 
-// Nothing is drawn beyond the rim, so what stops the dust there is shown on the dust's own cell.
-fn cell_to_light(shown: Scene, found: Obstruction) -> Cell {
+fn cells_to_light(shown: Scene, found: Obstruction) -> List<Cell> {
   // A highlight always lands on the picture.
-  claim if shown.bears_dust(shown.dust) { shown.layout.tiles.has(result) }
+  claim not result.is_empty()
+  claim if shown.bears_dust(shown.dust) {
+    every cell in result { shown.layout.tiles.has(cell) }
+  }
 
-  if shown.tile_at(found.cell) is :outside { shown.dust } else { found.cell }
+  // Nothing is drawn beyond the rim, so what stops the dust there is shown on the dust's own cell.
+  if shown.tile_at(found.cell) is :outside { return [shown.dust] }
+
+  // Glass would hit the dust a step ahead of where it's drawn.
+  if found.obstacle is :dust { [found.cell, shown.dust] } else { [found.cell] }
 }
 
 // Draws the scene in the middle of the frame.
 pub fn draw(edit frame: Frame, shown: Scene, highlights: [Obstruction], scale: Scale) {
-  lit = highlights.map(found => cell_to_light(shown, found))
+  lit = highlights.flat_map(found => cells_to_light(shown, found))
   for cell, _ in shown.layout.tiles {
     var sprite = sprite_at(shown, cell)
     if lit.has(cell) { sprite = sprite.highlighted() }

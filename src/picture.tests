@@ -104,8 +104,10 @@ test "every obstruction lights up, whatever it is and whatever is drawn there" {
   obstacle = each(Obstacle.all)
   cells = shown.layout.tiles.keys()
   for count in 0..=cells.size {
-    lit = cells[..count]
-    expect_drawn(shown, lit.map(cell => Obstruction { cell, obstacle }), lit)
+    var lit = copy cells[..count]
+    blamed = lit.map(cell => Obstruction { cell, obstacle })
+    if obstacle is :dust and count > 0 { lit.push(shown.dust) }
+    expect_drawn(shown, blamed, lit)
   }
 }
 

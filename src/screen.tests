@@ -42,12 +42,10 @@ fn Window.open(self, number: Int) -> Sitting {
 
 // Expects this picture, and a dial that has its mirrors in brackets.
 fn Window.expect_screen(self, frame: Frame, shown: Scene, blamed: Set<Obstruction>) {
-  lit = blamed.map(found => if shown.layout.tiles.has(found.cell) {
-    found.cell
-  } else {
-    shown.dust
-  })
+  var lit =
+    blamed.map(found => if shown.layout.tiles.has(found.cell) { found.cell } else { shown.dust })
 
+  if blamed.any(found => found.obstacle is :dust) { lit.push(shown.dust) }
   looks.expect_picture(frame, @columns - panel_columns, @scale, shown, Set.of(lit))
 
   active = match model.lines_of(shown.mirrors()) {
