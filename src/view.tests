@@ -45,6 +45,13 @@ test "when glass would hit the dust, the dust is highlighted" {
   expect ui.highlighted_text(refused).contains("`▄▄'")
 }
 
+test "a sunk true piece keeps its dot when another shard is reflected into its pit" {
+  var sitting = Sitting.new(11)
+  screen = sitting.press("sdwwddswawassaswsdddaaa").text()
+  expect sitting.state.sight().0.shards.count(glass => glass.is_sunk) == 2
+  expect screen.count("░▗▖░") == 2
+}
+
 test "undo and restart go back" {
   expect screen_after(1, each("dwuu", "dwz\x7f", "dwr")) == screen_after(1, "")
 }
