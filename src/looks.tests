@@ -58,9 +58,11 @@ fn looks_of(shown: Scene) -> Map<Cell, (Text, Hue?)> {
     looks[cell] = (if tile is :floor { mirror_look(lines) } else { tile_look(tile) }, none)
   }
 
+  var dotted = List<Cell>()
   for piece in shown.shards.filter(piece => piece.is_sunk).reversed() {
+    dotted.extend(piece.cells)
     for cell in model.seen(shown, piece) {
-      looks[cell] = (if piece.cells.has(cell) { "░▗▖░|░▝▘░|░▪" } else { "░░░░|░░░░|░░" }, piece.hue)
+      looks[cell] = (if dotted.has(cell) { "░▗▖░|░▝▘░|░▪" } else { "░░░░|░░░░|░░" }, piece.hue)
     }
   }
 

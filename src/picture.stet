@@ -47,8 +47,9 @@ fn floor_at(mirrors: Mirrors, cell: Cell) -> Sprite {
 
 fn terrain_at(shown: Scene, cell: Cell) -> Sprite {
   if shown.filling_at(cell) is some(index) {
-    glass = shown.shards[index]
-    return sprites.sunk_glass(glass.hue, glass.cells.has(cell))
+    // Where shards share a pit, the first one's color keeps the pattern symmetrical.
+    has_true_piece = shown.shards.any(glass => glass.is_sunk and glass.cells.has(cell))
+    return sprites.sunk_glass(shown.shards[index].hue, has_true_piece)
   }
 
   match shown.tile_at(cell) {

@@ -166,6 +166,11 @@ test "on any terminal, a highlighted cell looks like nothing that isn't highligh
   }
 }
 
+fn style_at(small: Frame, cell: Cell) -> tui.Style {
+  radius = small.rows / 2
+  looks.marks_of(small)[cell.y + radius][2 * (cell.x + radius)].1
+}
+
 fn is_there(now: Scene, obstacle: Obstacle, cell: Cell) -> Bool {
   match obstacle {
     :wall => now.tile_at(cell) is :wall
@@ -195,15 +200,32 @@ fn random_refusal(edit rng: random.Rng, obstacle: Obstacle) -> (Scene, List<Obst
 test "whatever a refusal blames is highlighted where it is now" (seed: u64, obstacle: Obstacle) {
   var rng = random.new(seed)
   (now, blamed) = random_refusal(edit rng, obstacle)
-  radius = now.layout.radius
-  marks = looks.marks_of(small_picture(now, blamed))
-  lit = now.layout.tiles.keys()
-    .filter(cell => marks[cell.y + radius][2 * (cell.x + radius)].1.reverse)
+  frame = small_picture(now, blamed)
+  lit = now.layout.tiles.keys().filter(cell => style_at(frame, cell).reverse)
   for found in blamed {
     if now.tile_at(found.cell) is :outside {
       expect lit.has(now.dust)
     } else {
       expect lit.any(cell => is_there(now, found.obstacle, cell))
+    }
+  }
+}
+
+test "however sunk shards overlap, the dots are their true pieces, and the colors are symmetrical" {
+  mirrors = each(Mirrors.all)
+  var shown = plan.parse("o o o\no @ o\no o o", [mirrors])
+  pits = shown.layout.tiles.keys().filter(cell => cell != shown.dust)
+  for first in pits {
+    for second in pits {
+      shown.shards = [
+        Shard { hue: :ruby, cells: [first], is_sunk: true },
+        Shard { hue: :emerald, cells: [second], is_sunk: true },
+      ]
+      frame = small_picture(shown, [])
+      expect cells_showing(frame, ['▪']) == Set.of([first, second])
+      for line in model.lines_of(mirrors).chars {
+        expect pits.all(cell => style_at(frame, cell) == style_at(frame, model.bounce(cell, line)))
+      }
     }
   }
 }
