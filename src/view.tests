@@ -160,6 +160,13 @@ test "the legend has each shape beside its meaning" {
   }
 }
 
+test "the smallest window says how to quit, and how to leave the help" {
+  var sitting = Sitting.new(14)
+  sitting.session.resize((54, 13))
+  (key, words) = each(("", "quit"), ("?", "Press any key"))
+  expect sitting.press(key).text().contains(words)
+}
+
 test "a window that's too small says so" {
   var sitting = Sitting.new(1)
   sitting.session.resize((40, 10))
