@@ -167,6 +167,21 @@ test "the smallest window says how to quit, and how to leave the help" {
   expect sitting.press(key).text().contains(words)
 }
 
+test "from 54 by 13 up, no words are cut off, and every action is listed" {
+  (number, rows) = (each(1, 9, 14), each(13..=27))
+  for columns in 54..=81 {
+    var sitting = Sitting.new(number)
+    sitting.session.resize((columns, rows))
+    game = sitting.render().text()
+    for words in ["move", "undo", "restart", "previous", "solution", "?", "quit"] {
+      expect game.contains(words)
+    }
+
+    expect game.contains("Space") == (number != 1)
+    for key in "?xvx x".chars { expect not sitting.press("{key}").text().contains("…") }
+  }
+}
+
 test "a window that's too small says so" {
   var sitting = Sitting.new(1)
   sitting.session.resize((40, 10))
