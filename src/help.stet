@@ -6,6 +6,7 @@ import ./sprites { Joins, Sprite }
 
 pub const width = 64
 pub const height = 24
+const small_height = 15  // with small sprites, in the narrowest window
 
 const ground = sprites.dark_floor
 
@@ -24,9 +25,12 @@ const legend: List<(Sprite, Text)> = [
   (sprites.rim, "The rim. Step onto it to change the mirrors."),
 ]
 
-pub fn show(scale: Scale) {
+// In a short window the sprites shrink, and then the blank lines go.
+pub fn show(rows: Size) {
+  scale: Scale = if rows >= height { :large } else { :small }
+  is_spaced = rows >= small_height
   ui.label("Inside the Kaleidoscope", style: Style { color: sprites.brass, bold: true })
-  ui.label("")
+  if is_spaced { ui.label("") }
   for (sprite, meaning) in legend {
     ui.row(gap: 2, () => {
       ui.canvas(width: :fixed(scale.columns), height: :fixed(scale.rows), (edit frame) => {
@@ -37,6 +41,6 @@ pub fn show(scale: Scale) {
     })
   }
 
-  ui.label("")
+  if is_spaced { ui.label("") }
   ui.text("Move with the arrows, WASD or hjkl. Escape in par for a ★.\nPress any key to go back.")
 }

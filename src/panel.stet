@@ -100,23 +100,30 @@ fn progress(state: App) -> Text {
   marks
 }
 
-fn keys(state: App) {
+fn keys(state: App, is_short: Bool) {
   if state.mode is not :playing { return fact("Any key", "back to your game") }
 
   fact("Arrows", "move and push")
   if state.can_peek() { fact("Space", "see next mirrors") }
-  fact("u", "undo")
-  fact("r", "restart")
-  fact("n, p", "next, previous")
-  fact("v", "view the solution")
-  fact("?", "what's what")
-  fact("q", "quit")
+  if is_short {
+    fact("u, r, q", "undo, restart, quit")
+    fact("n, p", "next, previous")
+    fact("v, ?", "solution, help")
+  } else {
+    fact("u", "undo")
+    fact("r", "restart")
+    fact("n, p", "next, previous")
+    fact("v", "view the solution")
+    fact("?", "what's what")
+    fact("q", "quit")
+  }
 }
 
-// In a short window the blank lines go first, and then the end of the list of keys.
+// In a short window there are no blank lines, and keys share lines.
 pub fn show(state: App, rows: Size) {
   (shown, obstructions) = state.sight()
-  ui.column(width: :fixed(width), gap: if rows < height { 0 } else { 1 }, () => {
+  is_short = rows < height
+  ui.column(width: :fixed(width), gap: if is_short { 0 } else { 1 }, () => {
     ui.column(height: :fixed(2), () => {
       ui.label("Inside the Kaleidoscope", style: muted)
       ui.label("{state.number}. {state.chamber().name}", style: heading)
@@ -129,6 +136,6 @@ pub fn show(state: App, rows: Size) {
     })
 
     ui.column(height: :fixed(3), () => ui.styled_text([message(state, obstructions)]))
-    ui.column(() => keys(state))
+    ui.column(() => keys(state, is_short))
   })
 }

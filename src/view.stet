@@ -67,7 +67,7 @@ fn stage(state: App, columns: Size, rows: Size) {
 
 fn help_page(columns: Size, rows: Size) {
   margins = (max(columns - help.width, 0) / 2, max(rows - help.height, 0) / 2)
-  ui.column(padding: margins, () => help.show(if rows >= help.height { :large } else { :small }))
+  ui.column(padding: margins, () => help.show(rows))
 }
 
 // This runs several times for each key or timer, so the state only changes inside a handler.
