@@ -188,6 +188,14 @@ test "a window that's too small says so" {
   expect sitting.render().text().contains("too small")
 }
 
+test "a window that shrinks during a solution doesn't say that q quits" {
+  var sitting = Sitting.new(1)
+  _ = sitting.press("v")
+  sitting.session.resize((40, 10))
+  notice = sitting.render().text()
+  expect notice.contains("too small") and not notice.contains("quit")
+}
+
 test "any keys can be pressed on a screen of any size" (
   number: app.ChamberNumber,
   columns: u8,
