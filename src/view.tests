@@ -196,6 +196,14 @@ test "a window that shrinks during a solution doesn't say that q quits" {
   expect notice.contains("too small") and not notice.contains("quit")
 }
 
+test "q quits just when the screen says that it does" {
+  var sitting = Sitting.new(9)
+  sitting.session.resize((each(30, 49, 54, 80), each(5, 10, 13, 24)))
+  screen = sitting.press(each("", " ", "v", "?", solution_keys(9))).text()
+  _ = sitting.press("q")
+  expect sitting.session.has_quit() == screen.contains("quit")
+}
+
 test "any keys can be pressed on a screen of any size" (
   number: app.ChamberNumber,
   columns: u8,
