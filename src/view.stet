@@ -47,10 +47,15 @@ fn resume_at_any_key(edit state: App) {
   })
 }
 
+fn ask_for_room(state: App) {
+  way_out = if state.mode is :playing { "q to quit" } else { "any key to go back" }
+  ui.text("This window is too small. Enlarge it, or press {way_out}.")
+}
+
 fn stage(state: App, columns: Size, rows: Size) {
   (shown, highlights) = state.sight()
   scale = picture.scale_for(shown.layout.radius, columns - panel.width - 1, rows)
-    else return ui.text("This window is too small. Enlarge it, or press q to quit.")
+    else return ask_for_room(state)
 
   side = 2 * shown.layout.radius + 1
   picture_width = side * scale.columns
