@@ -27,9 +27,21 @@ pub fn App.new(number: ChamberNumber) -> App { App { number, play: new_play(numb
 
 pub fn App.chamber(self) -> Chamber { chambers.all[@number - 1] }
 
-pub fn App.has_escaped(self) -> Bool { @play.now.board.has_escaped() }
+pub fn App.has_escaped(self) -> Bool {
+  spec now = @play.now.board.scene
+  claim result == (now.layout.tiles.get(now.dust) is some(:exit))
+
+  @play.now.board.has_escaped()
+}
 
 pub fn App.step(edit self, direction: Direction) {
+  // The history is kept, and gains each step that was made.
+  claim if not (old self).has_escaped() and @play.outcome is some(:made(_)) {
+    @play.follows(old @play)
+  } else {
+    @play.stands_as(old @play)
+  }
+
   @play.step(direction)
   if @has_escaped() {
     edit fewest = @fewest_steps.get_or_insert(@number, @play.now.steps)
@@ -37,9 +49,21 @@ pub fn App.step(edit self, direction: Direction) {
   }
 }
 
-pub fn App.undo(edit self) { @play.undo() }
+spec fn App.differs_only_in_play(self, before: App) -> Bool {
+  identical(self, App { ..before, play: @play })
+}
 
-pub fn App.restart(edit self) { @play.restart() }
+pub fn App.undo(edit self) {
+  claim @play.is_undo_of(old @play) and @differs_only_in_play(old self)
+
+  @play.undo()
+}
+
+pub fn App.restart(edit self) {
+  claim @play.is_restart_of(old @play) and @differs_only_in_play(old self)
+
+  @play.restart()
+}
 
 // Opens the chamber that's `offset` after this one. The first follows the last.
 pub fn App.change_chamber(edit self, offset: Int) {
@@ -85,7 +109,7 @@ pub fn App.open_help(edit self) {
 }
 
 pub fn App.resume(edit self) {
-  claim @differs_only_in_mode(old self)
+  claim @differs_only_in_mode(old self) and @mode is :playing
 
   @mode = :playing
 }

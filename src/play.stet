@@ -23,9 +23,11 @@ pub spec fn Play.start(self) -> Position {
 }
 
 // Whether this try is `before` with one more position, which an undo would take off.
-spec fn Play.follows(self, before: Play) -> Bool { identical(@past, before.past + [before.now]) }
+pub spec fn Play.follows(self, before: Play) -> Bool {
+  identical(@past, before.past + [before.now])
+}
 
-spec fn Play.stands_as(self, before: Play) -> Bool {
+pub spec fn Play.stands_as(self, before: Play) -> Bool {
   identical(@now, before.now) and identical(@past, before.past)
 }
 
@@ -56,18 +58,27 @@ pub fn Play.step(edit self, direction: Direction) {
   @outcome = outcome
 }
 
+pub spec fn Play.is_undo_of(self, before: Play) -> Bool {
+  @outcome is none
+    and if before.past.is_empty() { @stands_as(before) } else { before.follows(self) }
+}
+
 pub fn Play.undo(edit self) {
-  claim if (old @past).is_empty() { @stands_as(old self) } else { (old self).follows(self) }
-  claim @outcome is none
+  claim @is_undo_of(old self)
 
   @outcome = none
   if @past.pop() is some(previous) { @now = previous }
 }
 
 // A restart goes into the history like a move, so a slip of the finger loses nothing.
+pub spec fn Play.is_restart_of(self, before: Play) -> Bool {
+  identical(@now, before.start())
+    and @outcome is none
+    and if before.now.steps == 0 { @stands_as(before) } else { @follows(before) }
+}
+
 pub fn Play.restart(edit self) {
-  claim identical(@now, (old self).start()) and @outcome is none
-  claim if old @now.steps == 0 { @stands_as(old self) } else { @follows(old self) }
+  claim @is_restart_of(old self)
 
   @outcome = none
   if @now.steps > 0 {
