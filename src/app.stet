@@ -42,6 +42,17 @@ pub fn App.step(edit self, direction: Direction) {
     @play.stands_as(old @play)
   }
 
+  // Only an escape changes a mark, and then it's this chamber's, which keeps its best.
+  spec marks = old @fewest_steps
+  claim every number: ChamberNumber {
+    @fewest_steps.get(number)
+      == if number == old @number and @has_escaped() {
+        min(@play.now.steps, marks.get(number) else @play.now.steps)
+      } else {
+        marks.get(number)
+      }
+  }
+
   @play.step(direction)
   if @has_escaped() {
     edit fewest = @fewest_steps.get_or_insert(@number, @play.now.steps)
