@@ -13,6 +13,13 @@
   of it, and all of it in a chamber that has only one set of mirrors.
 - **Should progress be kept between runs?** The spec doesn't ask for it, so nothing is saved, and
   every chamber is open from the start.
+- **Should a try outlast a visit to another chamber?** One press of n or p discards it, and that can't
+  be undone. The alternative is to keep a try for each chamber.
+- **Should a highlight uncover what it blames?** It lights the cell as it's drawn, so a scratch can be
+  hidden by the dust or by glass in a peek, and a pit by overhanging glass. The message still names it.
+  Drawing it on top would hide the dust, or leave a gap in the pattern.
+- **Should shards differ in more than color?** Without color, two that touch can be hard to tell apart,
+  and in the small picture they look like one. Each could have a pattern of its own.
 
 ## Rules that must always hold
 1. My push moves the shard and every one of its reflections, or it moves nothing.
@@ -29,14 +36,16 @@
 - Glass can't go onto the rim or the exit.
 - A shard may overlap its own reflections, so it merges with them on a mirror and can pass through.
 - A shard sinks only when all of its cells are over open pits. Until then it slides over them.
-- Sunk glass never moves or obstructs, and two sunk shards may be reflected into the same pit.
+- Sunk glass never moves or obstructs, and two sunk shards may be reflected into the same pit. It
+  then has the color of just one, and a dot if the true piece of either is there.
 - A shard that's left over open pits when the mirrors change sinks at once.
 - If the next mirrors would cast a reflection onto a scratch or another shard, the step onto the rim
   is refused, just as a push is.
 - Walking along the rim doesn't change the mirrors again. Stepping off it and back on does.
 - A refused move isn't counted as a step. Its highlight stays until the next move, undo or restart.
 - A highlight is on each cell where the collision would be, though what would collide may not be
-  there yet. The message names just one of the obstacles.
+  there yet. If glass would hit the dust, the dust is lit too. The message names just one of the
+  obstacles. Lit floor is drawn with `!`, and lit solid glass with `■`.
 - Glass that overhangs an open pit can't be pushed at that cell, since the dust would fall in.
 - Beyond the rim is a wall that isn't drawn. Walking into it highlights the dust's own cell.
 - A restart can be undone. Leaving a chamber discards the try at it, and the first follows the last.
@@ -44,5 +53,6 @@
   keeps its best mark through an undo, a restart or a visit to another.
 - Watching a solution earns no mark, and keeps the player's own try. The ending is shown once every
   chamber has been escaped in one sitting.
-- In a short window, the list of keys is cut off before the steps, the marks or the message are.
+- In a short window, keys share lines of their list. In one that's too small for the picture, they
+  still work.
 - In the help, a peek or a solution, any plain key, even q, only goes back to the game.

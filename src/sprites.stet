@@ -1,4 +1,4 @@
-// How each thing looks. No two have the same shape, so the game can be played without color.
+// How each thing looks. Each kind has its own shape, though shards differ only in color.
 import extra/tui { Color, Style }
 import ./geometry { Mirrors }
 import ./shard { Hue }
