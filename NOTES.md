@@ -1,25 +1,11 @@
 # Notes
 
 ## Open questions about the spec
-- **What happens to the reflections when the mirrors change?** Shards must always match their
-  reflections, so each shard has one true piece, which stays where it is. Its old reflections vanish
-  and the new mirrors cast new ones. That goes for glass in a pit too, so bridges move.
-- **Which is pushed, where a shard overlaps its own reflections?** They may go different ways. If the
-  true piece is there, it takes the push, even if only a reflection under it has room. Reflections
-  look alike, so among them the push goes to the first that has room, in this order: the true piece
-  flipped in `|`, `-`, `/` or `\`, then turned by half, a quarter clockwise or a quarter the other
-  way. If none has room, the refusal shows what stops the first.
-- **Is the whole rim open?** If it were, the dust could walk around every puzzle. So walls cover most
-  of it, and all of it in a chamber that has only one set of mirrors.
-- **Should progress be kept between runs?** The spec doesn't ask for it, so nothing is saved, and
-  every chamber is open from the start.
 - **Should a try outlast a visit to another chamber?** One press of n or p discards it, and that can't
   be undone. The alternative is to keep a try for each chamber.
 - **Should a highlight uncover what it blames?** It lights the cell as it's drawn, so a scratch can be
   hidden by the dust or by glass in a peek, and a pit by overhanging glass. The message still names it.
   Drawing it on top would hide the dust, or leave a gap in the pattern.
-- **Should shards differ in more than color?** Without color, two that touch can be hard to tell apart,
-  and in the small picture they look like one. Each could have a pattern of its own.
 
 ## Rules that must always hold
 1. My push moves the shard and every one of its reflections, or it moves nothing.
@@ -30,8 +16,17 @@
 5. The mirrors change when I step onto the rim and at no other time, and I keep the same pieces.
 6. Every chamber has a stored solution that gets me out.
 7. I can always take a move back.
+8. My try never changes while the window is too small to show it.
 
 ## Other rules that a player would notice
+- When the mirrors change, each true piece stays where it is, and its reflections are recast. That
+  goes for glass in a pit too, so bridges move.
+- Where a shard overlaps itself, the true piece takes the push, even if only a reflection has room.
+  Otherwise the first reflection that has room does, in this order: the true piece flipped in `|`,
+  `-`, `/` or `\`, then turned by half, a quarter clockwise or a quarter the other way. If none has
+  room, the refusal shows what stops the first.
+- Walls cover most of the rim, and all of it in a chamber that has only one set of mirrors.
+- Nothing is saved between runs, and every chamber is open from the start.
 - The dust pushes one shard at a time. A shard doesn't push another.
 - Glass can't go onto the rim or the exit.
 - A shard may overlap its own reflections, so it merges with them on a mirror and can pass through.
@@ -53,6 +48,9 @@
   keeps its best mark through an undo, a restart or a visit to another.
 - Watching a solution earns no mark, and keeps the player's own try. The ending is shown once every
   chamber has been escaped in one sitting.
-- In a short window, keys share lines of their list. In one that's too small for the picture, they
-  still work.
+- Without color, each kind of standing glass has a look of its own, which its true piece and its
+  reflections share. Sunk and lit glass don't show their kind.
+- In 16 colors, sapphire stands out from the floor as well as the other kinds do.
+- In a short window, keys share lines of their list. While the notice that it's too small is showing,
+  keys that move, undo or restart do nothing, then or later. The others still work.
 - In the help, a peek or a solution, any plain key, even q, only goes back to the game.
