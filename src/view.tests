@@ -76,8 +76,39 @@ test "each chamber keeps its own mark, and the last alone doesn't end the game" 
   for _ in chambers.all { expect sitting.press("n").text().contains("·◆···········★") }
 }
 
-test "leaving a chamber discards the try at it" {
-  expect screen_after(1, each("dwnp", "dwnpu")) == screen_after(1, "")
+test "each chamber keeps its own try, and undo acts only on the open one" {
+  var sitting = Sitting.new(1)
+  sunk = sitting.press("dwww").text()
+  expect sunk.contains("4 (par 17)") and sunk.contains("░▗▖░")
+  expect sitting.press("nas").text().contains("2 (par 20)")
+  expect sitting.press("p").text() == sunk
+
+  standing = sitting.press("u").text()
+  expect standing.contains("3 (par 17)") and standing == screen_after(1, "dww")
+  expect sitting.press("n").text() == screen_after(2, "as")
+  expect sitting.press("uuu").text() == screen_after(2, "")
+  expect sitting.press("p").text() == standing
+}
+
+test "a try keeps its mirrors and its restart, but not its refusal" {
+  var sitting = Sitting.new(9)
+  expect not ui.highlighted_text(sitting.press("dww")).is_blank()
+
+  back = sitting.press("np")
+  expect back.text().contains("2 (par") and back.text().contains("| [\\]")
+  expect ui.highlighted_text(back).is_blank() and back.text().contains("Step on the rim")
+  expect sitting.press("rnp").text() == screen_after(9, "")
+  expect sitting.press("u").runs() == back.runs()
+}
+
+test "a chamber that was left by Enter is still escaped, until r starts it again" {
+  var sitting = Sitting.new(1)
+  escaped = sitting.press("dwwwwwaaaasssssss").text()
+  expect escaped.contains("17 (par") and escaped.contains("Out, without") and escaped.contains("★·")
+  expect sitting.press("\rp").text() == escaped
+
+  restarted = sitting.press("r").text()
+  expect restarted.contains("0 (par 17)") and restarted.contains("★·")
 }
 
 test "a peek is only offered in a chamber with a rim, until the dust is out" {
