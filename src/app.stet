@@ -27,6 +27,11 @@ pub fn App.new(number: ChamberNumber) -> App { App { number, play: new_play(numb
 
 pub fn App.chamber(self) -> Chamber { chambers.all[@number - 1] }
 
+// The try at a chamber, if there is one.
+spec fn App.try_at(self, number: ChamberNumber) -> Play? {
+  if number == @number { @play } else { none }
+}
+
 pub fn App.has_escaped(self) -> Bool {
   spec now = @play.now.board.scene
   claim result == (now.layout.tiles.get(now.dust) is some(:exit))
@@ -41,6 +46,8 @@ pub fn App.step(edit self, direction: Direction) {
   } else {
     @play.stands_as(old @play)
   }
+
+  claim identical(self, App { ..old self, play: @play, fewest_steps: @fewest_steps })
 
   // Only an escape changes a mark, and then it's this chamber's, which keeps its best.
   spec marks = old @fewest_steps
@@ -78,6 +85,17 @@ pub fn App.restart(edit self) {
 
 // Opens the chamber that's `offset` after this one. The first follows the last.
 pub fn App.change_chamber(edit self, offset: Int) {
+  claim @number == (old @number - 1 + offset).floor_mod(chambers.all.size) + 1
+
+  // No try or mark is lost or changed, and no refusal is left showing.
+  claim every number: ChamberNumber {
+    if (old self).try_at(number) is some(was) {
+      @try_at(number) is some(now) and now.stands_as(was)
+    }
+  }
+
+  claim identical(@fewest_steps, old @fewest_steps) and @play.outcome is none
+
   @number = (@number - 1 + offset).floor_mod(chambers.all.size) + 1
   @play = new_play(@number)
 }

@@ -204,35 +204,89 @@ test "a peek shows the next mirrors and what would stop them, all through each s
 type Action = step(Direction) | undo | restart
 type Actions = List<Action> where it.size <= 40
 
-test "u and r agree with a plain list of positions" (number: ChamberNumber, actions: Actions) {
-  window = Window.usual
-  start = chambers.all[number - 1].start().scene
-  var game = window.open(number), history: List<(Scene, Int)> = [(start, 0)]
-  for action in actions {
-    (now, steps) = history[history.size - 1]
-    key = match action {
-      :step(direction) => {
-        (after, blamed) = model.answer(now, direction)
-        if blamed.is_empty() and now.tile_at(now.dust) is not :exit {
-          history.push((after, steps + 1))
-        }
+// Each position of a try with its count of steps, from the start to the present.
+type History = List<(Scene, Int)>
 
-        key_for(direction)
+fn new_history(number: Int) -> History { [(chambers.all[number - 1].start().scene, 0)] }
+
+// Takes the action in the history, and returns its key.
+fn take_action(edit history: History, action: Action) -> Text {
+  (now, steps) = history[history.size - 1]
+  match action {
+    :step(direction) => {
+      (after, blamed) = model.answer(now, direction)
+      if blamed.is_empty() and now.tile_at(now.dust) is not :exit {
+        history.push((after, steps + 1))
       }
-      :undo => {
-        history.truncate(max(history.size - 1, 1))
-        "u"
-      }
-      :restart => {
-        if steps > 0 { history.push((start, 0)) }
-        "r"
-      }
+
+      key_for(direction)
+    }
+    :undo => {
+      history.truncate(max(history.size - 1, 1))
+      "u"
+    }
+    :restart => {
+      if steps > 0 { history.push(history[0]) }
+      "r"
+    }
+  }
+}
+
+fn expect_latest(frame: Frame, history: History, blamed: Set<Obstruction>) {
+  (expected, count) = history[history.size - 1]
+  Window.usual.expect_screen(frame, expected, blamed)
+  expect panel_words(frame).contains("Steps {count} (")
+}
+
+test "u and r agree with a plain list of positions" (number: ChamberNumber, actions: Actions) {
+  var game = Window.usual.open(number), history = new_history(number)
+  for action in actions {
+    frame = game.press(take_action(edit history, action))
+    expect_latest(frame, history, Set.of(game.state.play.obstructions()))
+  }
+}
+
+type WayOut = next | previous | escape_and_enter
+data Visit { actions: Actions, way_out: WayOut }
+type Visits = List<Visit> where it.size <= 8
+
+test "however chambers are left, each has its own list of positions" (
+  first: ChamberNumber,
+  visits: Visits,
+) {
+  var game = Window.usual.open(first), at: Int = first - 1
+  var histories = List.filled_by(chambers.all.size, index => new_history(index + 1))
+  for visit in visits {
+    var actions: List<Action> = visit.actions
+    if visit.way_out is :escape_and_enter {
+      actions.push(:restart)
+      actions.extend(chambers.all[at].solution_steps().map(direction => Action.step(direction)))
     }
 
+    for action in actions {
+      game.session.send_keys(take_action(edit histories[at], action))
+    }
+
+    _ = game.render()
+    marks = copy game.state.fewest_steps
+    (key, offset) = match visit.way_out {
+      :next => ("n", 1)
+      :previous => ("p", -1)
+      :escape_and_enter => ("\r", 1)
+    }
+
+    at = (at + offset).floor_mod(chambers.all.size)
     frame = game.press(key)
-    (expected, count) = history[history.size - 1]
-    window.expect_screen(frame, expected, Set.of(game.state.play.obstructions()))
-    expect panel_words(frame).contains("Steps {count} (")
+    expect_latest(frame, histories[at], Set())
+    expect game.state.play.outcome is none and game.state.fewest_steps == marks
+  }
+
+  // Every chamber still has all of its history.
+  for _ in chambers.all {
+    at = (at + 1) % chambers.all.size
+    _ = game.press("n")
+    kept = game.state.play.past + [game.state.play.now]
+    expect kept.map(position => (position.board.scene, Int(position.steps))) == histories[at]
   }
 }
 
