@@ -1,8 +1,6 @@
 # Notes
 
 ## Open questions about the spec
-- **Should a try outlast a visit to another chamber?** One press of n or p discards it, and that can't
-  be undone. The alternative is to keep a try for each chamber.
 - **Should a highlight uncover what it blames?** It lights the cell as it's drawn, so a scratch can be
   hidden by the dust or by glass in a peek, and a pit by overhanging glass. The message still names it.
   Drawing it on top would hide the dust, or leave a gap in the pattern.
@@ -17,6 +15,7 @@
 6. Every chamber has a stored solution that gets me out.
 7. I can always take a move back.
 8. My try never changes while the window is too small to show it.
+9. Changing chambers never loses or changes a try or a mark.
 
 ## Other rules that a player would notice
 - When the mirrors change, each true piece stays where it is, and its reflections are recast. That
@@ -37,13 +36,16 @@
 - If the next mirrors would cast a reflection onto a scratch or another shard, the step onto the rim
   is refused, just as a push is.
 - Walking along the rim doesn't change the mirrors again. Stepping off it and back on does.
-- A refused move isn't counted as a step. Its highlight stays until the next move, undo or restart.
+- A refused move isn't counted as a step. Its highlight and its sentence stay until the next move,
+  undo, restart or change of chamber.
 - A highlight is on each cell where the collision would be, though what would collide may not be
   there yet. If glass would hit the dust, the dust is lit too. The message names just one of the
   obstacles. Lit floor is drawn with `!`, and lit solid glass with `■`.
 - Glass that overhangs an open pit can't be pushed at that cell, since the dust would fall in.
 - Beyond the rim is a wall that isn't drawn. Walking into it highlights the dust's own cell.
-- A restart can be undone. Leaving a chamber discards the try at it, and the first follows the last.
+- A restart can be undone. Undo and restart act only on the open chamber.
+- Each chamber keeps its own try for the sitting, with its whole undo history. One that was left
+  escaped is still escaped. The first chamber follows the last.
 - Par is the length of the stored solution. An escape in par is marked ★, and any other ◆. A chamber
   keeps its best mark through an undo, a restart or a visit to another.
 - Watching a solution earns no mark, and keeps the player's own try. The ending is shown once every

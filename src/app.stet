@@ -19,6 +19,8 @@ pub type App {
   pub readonly play: Play,
   pub readonly mode: Mode = :playing,
   pub readonly fewest_steps: Map<ChamberNumber, Size> = Map(),  // for each chamber that was escaped
+  // The tries at the chambers that were left. They're frozen because each key copies the App.
+  set_aside: Map<ChamberNumber, Frozen<Play>> = Map(),
 }
 
 fn new_play(number: ChamberNumber) -> Play { Play.new(chambers.all[number - 1].start()) }
@@ -27,9 +29,9 @@ pub fn App.new(number: ChamberNumber) -> App { App { number, play: new_play(numb
 
 pub fn App.chamber(self) -> Chamber { chambers.all[@number - 1] }
 
-// The try at a chamber, if there is one.
+// The try at a chamber, if it has been opened in this sitting.
 spec fn App.try_at(self, number: ChamberNumber) -> Play? {
-  if number == @number { @play } else { none }
+  if number == @number { @play } else { @set_aside.get(number)?.value }
 }
 
 pub fn App.has_escaped(self) -> Bool {
@@ -83,21 +85,28 @@ pub fn App.restart(edit self) {
   @play.restart()
 }
 
-// Opens the chamber that's `offset` after this one. The first follows the last.
+// Opens the chamber that's `offset` after this one, as it was left. The first follows the last.
 pub fn App.change_chamber(edit self, offset: Int) {
   claim @number == (old @number - 1 + offset).floor_mod(chambers.all.size) + 1
 
-  // No try or mark is lost or changed, and no refusal is left showing.
+  // No try is lost or changed, and a chamber's first visit begins at its start.
   claim every number: ChamberNumber {
     if (old self).try_at(number) is some(was) {
       @try_at(number) is some(now) and now.stands_as(was)
+    } else if number == @number {
+      @play.stands_as(new_play(number))
+    } else {
+      @try_at(number) is none
     }
   }
 
+  // The marks stay too, but no refusal is left showing.
   claim identical(@fewest_steps, old @fewest_steps) and @play.outcome is none
 
+  @set_aside[@number] = Frozen.of(@play)
   @number = (@number - 1 + offset).floor_mod(chambers.all.size) + 1
-  @play = new_play(@number)
+  @play = if @set_aside.swap_remove(@number) is some(kept) { kept.value } else { new_play(@number) }
+  @play.forget_outcome()
 }
 
 spec fn App.differs_only_in_mode(self, before: App) -> Bool {

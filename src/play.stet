@@ -42,6 +42,12 @@ pub fn Play.obstructions(self) -> List<Obstruction> {
   if @outcome is some(:refused(_, obstructions)) { obstructions } else { [] }
 }
 
+pub fn Play.forget_outcome(edit self) {
+  claim @stands_as(old self) and @outcome is none
+
+  @outcome = none
+}
+
 // Once the dust is out, this does nothing.
 pub fn Play.step(edit self, direction: Direction) {
   claim if not (old @now).board.has_escaped() and @outcome is some(:made(_)) {
