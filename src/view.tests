@@ -45,6 +45,22 @@ test "when glass would hit the dust, the dust is highlighted" {
   expect ui.highlighted_text(refused).contains("`▄▄'")
 }
 
+test "a scratch or a pit that's to blame shows from under the dust or glass" {
+  (number, keys, sentence, large, small) = each(
+    (7, "ssdsa", "hit a scratch", "`▄▄'\n/// ", "@/"),
+    (11, "swwwadwwwwwwdwa", "land on a scratch", "`▄▄'\n/// ", "@/"),
+    (5, "dssaa", "open pit", "■▛▜■\n╰──╯", "▐)"),
+    (14, "aww ", "land on a scratch", "▟▛▜▙\n/// ", "▐/"),
+  )
+
+  (size, look) = each(((80, 24), large), ((54, 13), small))
+  var sitting = Sitting.new(number)
+  sitting.session.resize(size)
+  refused = sitting.press(keys)
+  expect ui.highlighted_text(refused).trim() == look.trim()
+  expect refused.text().contains(sentence)
+}
+
 test "a sunk true piece keeps its dot when another shard is reflected into its pit" {
   var sitting = Sitting.new(11)
   screen = sitting.press("sdwwddswawassaswsdddaaa").text()
