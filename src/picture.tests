@@ -1,6 +1,7 @@
 import colors { ColorSupport }
 import random
 import extra/term_ui as ui
+import ./board { Board }
 import ./chambers
 import ./geometry { Direction, Symmetry }
 import ./looks
@@ -8,11 +9,15 @@ import ./model
 import ./plan
 import ./scene { Obstacle }
 
-fn small_picture(shown: Scene, highlights: [Obstruction]) -> Frame {
+fn whole_picture(shown: Scene, highlights: [Obstruction], scale: Scale) -> Frame {
   side = 2 * shown.layout.radius + 1
-  var frame = Frame.new((2 * side, side))
-  draw(edit frame, shown, highlights, :small)
+  var frame = Frame.new((side * scale.columns, side * scale.rows))
+  draw(edit frame, shown, highlights, scale)
   frame
+}
+
+fn small_picture(shown: Scene, highlights: [Obstruction]) -> Frame {
+  whole_picture(shown, highlights, :small)
 }
 
 test "each kind of thing has its own shape" {
@@ -77,10 +82,8 @@ test "the glass on the screen is symmetrical all through each solution" {
 }
 
 fn expect_drawn(shown: Scene, highlights: [Obstruction], lit: [Cell]) {
-  side = 2 * shown.layout.radius + 1
   for scale in Scale.all {
-    var frame = Frame.new((side * scale.columns, side * scale.rows))
-    draw(edit frame, shown, highlights, scale)
+    frame = whole_picture(shown, highlights, scale)
     looks.expect_picture(frame, frame.columns, scale, shown, Set.of(lit))
   }
 }
@@ -171,6 +174,13 @@ fn style_at(small: Frame, cell: Cell) -> tui.Style {
   looks.marks_of(small)[cell.y + radius][2 * (cell.x + radius)].1
 }
 
+fn text_at(whole: Frame, scale: Scale, cell: Cell) -> List<Char> {
+  radius = whole.rows / scale.rows / 2
+  (left, top) = ((cell.x + radius) * scale.columns, (cell.y + radius) * scale.rows)
+  looks.marks_of(whole)[top..top + scale.rows]
+    .flat_map(row => row[left..left + scale.columns].map(((symbol, _)) => symbol))
+}
+
 fn is_there(now: Scene, obstacle: Obstacle, cell: Cell) -> Bool {
   match obstacle {
     :wall => now.tile_at(cell) is :wall
@@ -207,6 +217,70 @@ test "whatever a refusal blames is highlighted where it is now" (seed: u64, obst
       expect lit.has(now.dust)
     } else {
       expect lit.any(cell => is_there(now, found.obstacle, cell))
+    }
+  }
+}
+
+// What each refused step would show, and the peek, with the dust anywhere that it can stand.
+fn refusals_around(start: Scene) -> List<(Scene, List<Obstruction>)> {
+  var found = List<(Scene, List<Obstruction>)>()
+  for dust, tile in start.layout.tiles {
+    if tile is :exit { continue }
+    placed = Board.new(Scene { ..start, dust }) catch _ { continue }
+    for direction in Direction.all {
+      var played = copy placed
+      if played.step(direction) is :refused(_, blamed) { found.push((placed.scene, blamed)) }
+    }
+
+    turned = Scene { ..placed.scene, notch: start.next_notch() }
+    found.push((turned, turned.obstructions().filter(hit => hit.obstacle is not :dust)))
+  }
+
+  found
+}
+
+// The characters by which a player knows a thing, at either size.
+table telltales(obstacle: Obstacle) -> Str {
+  :wall    => "▓"
+  :pit     => "╭╮╰╯()"
+  :scratch => "/"
+  :rim     => "╬"
+  :exit    => "EXIT>"
+  :shard   => "■▛▜▙▟▐▌"
+  :dust    => "▄▀@"
+}
+
+// Draws boards until this obstacle is blamed while it lies under `cover`.
+fn random_covered_refusal(
+  edit rng: random.Rng,
+  obstacle: Obstacle,
+  cover: Obstacle,
+) -> (Scene, List<Obstruction>) {
+  loop {
+    for (shown, blamed) in refusals_around(model.random_board(edit rng).scene) {
+      if blamed.any(found => found.obstacle == obstacle and is_there(shown, cover, found.cell)) {
+        return (shown, blamed)
+      }
+    }
+  }
+}
+
+test "a lit cell shows what's blamed there, and what's on top of it" (seed: u64) {
+  (obstacle, cover) =
+    each((Obstacle.scratch, Obstacle.dust), (:scratch, :shard), (:pit, :shard), (:rim, :dust))
+
+  var rng = random.new(seed)
+  (shown, blamed) = random_covered_refusal(edit rng, obstacle, cover)
+  for scale in Scale.all {
+    frame = whole_picture(shown, blamed, scale)
+    for found in blamed {
+      if shown.tile_at(found.cell) is :outside { continue }
+      drawn = text_at(frame, scale, found.cell)
+      on_top = [Obstacle.shard, :dust].first_where(thing => is_there(shown, thing, found.cell))
+      for thing in Obstacle.all {
+        is_due = thing == on_top or (thing == found.obstacle and is_there(shown, thing, found.cell))
+        expect not is_due or telltales(thing).char_list().any(mark => drawn.has(mark))
+      }
     }
   }
 }
