@@ -1,13 +1,14 @@
 # Notes
 
 ## Open questions about the spec
-- **Should a highlight uncover what it blames?** It lights the cell as it's drawn, so a scratch can be
-  hidden by the dust or by glass in a peek, and a pit by overhanging glass. The message still names it.
-  Drawing it on top would hide the dust, or leave a gap in the pattern.
+- **What should a peek show where glass would land on the scratch that the dust is standing on?** A
+  small cell has room for two things. It shows the glass and the scratch, as a peek always draws
+  glass over the dust.
 
 ## Rules that must always hold
 1. My push moves the shard and every one of its reflections, or it moves nothing.
-2. When a move is refused, I'm shown what's in the way, however far off it is.
+2. When a move is refused, I can see what's in the way, however far off it is, and even under the
+   dust or glass.
 3. Shards always match their reflections, cell for cell.
 4. Glass never ends up in a wall, on a scratch, in another shard or on me, and I never end up in a
    wall or an open pit.
@@ -41,6 +42,8 @@
 - A highlight is on each cell where the collision would be, though what would collide may not be
   there yet. If glass would hit the dust, the dust is lit too. The message names just one of the
   obstacles. Lit floor is drawn with `!`, and lit solid glass with `■`.
+- Where a scratch, a pit or the rim is to blame, and lies under the dust or glass, the lit cell shows
+  half of each: the obstacle below in the large picture, and on the right in the small one.
 - Glass that overhangs an open pit can't be pushed at that cell, since the dust would fall in.
 - Beyond the rim is a wall that isn't drawn. Walking into it highlights the dust's own cell.
 - A restart can be undone. Undo and restart act only on the open chamber.

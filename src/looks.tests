@@ -4,7 +4,7 @@ import extra/tui { Color, Frame, Style }
 import ./geometry { Cell, Mirrors }
 import ./model
 import ./picture { Scale }
-import ./scene { Scene, Tile }
+import ./scene { Obstruction, Scene, Tile }
 import ./shard { Hue }
 
 // Each look is the two rows of a large cell and then a small cell, with a bar between them.
@@ -78,8 +78,18 @@ fn looks_of(shown: Scene) -> Map<Cell, (Text, Hue?)> {
   looks
 }
 
-fn lit_look(look: Str) -> Text {
-  if look == tile_look(:floor) { "!!!!|!!!!|!!" } else { look.replace("█", "■") }
+// A tile that's to blame has the lower half of a large cell, and the right half of a small one.
+fn lit_look(look: Str, tile: Tile, is_tile_blamed: Bool) -> Text {
+  if look == tile_look(:floor) { return "!!!!|!!!!|!!" }
+
+  var lit = ""
+  for at, symbol in look.char_list() {
+    lit.push_char(
+      if is_tile_blamed and at is 5..=8 | 11 { tile_look(tile).char_list()[at] } else { symbol }
+    )
+  }
+
+  lit.replace("█", "■")
 }
 
 // What a player would call a color.
@@ -100,12 +110,21 @@ pub fn marks_of(frame: Frame) -> List<List<(Char, Style)>> {
 }
 
 // Expects `shown` in the middle of the frame's first `columns` columns, with just `lit`
-// highlighted.
-pub fn expect_picture(frame: Frame, columns: Int, scale: Scale, shown: Scene, lit: Set<Cell>) {
+// highlighted, on account of `blamed`.
+pub fn expect_picture(
+  frame: Frame,
+  columns: Int,
+  scale: Scale,
+  shown: Scene,
+  lit: Set<Cell>,
+  blamed: [Obstruction],
+) {
   (width, height) = if scale is :large { (4, 2) } else { (2, 1) }
   marks = marks_of(frame)
   for cell, (look, hue) in looks_of(shown) {
-    expected = if lit.has(cell) { lit_look(look) } else { look }
+    tile = shown.tile_at(cell)
+    is_tile_blamed = blamed.any(found => found.cell == cell and found.obstacle.name == tile.name)
+    expected = if lit.has(cell) { lit_look(look, tile, is_tile_blamed) } else { look }
     parts = expected.split('|').list()
     left = (columns - width) / 2 + cell.x * width
     top = (frame.rows - height) / 2 + cell.y * height

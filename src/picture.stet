@@ -1,7 +1,7 @@
 // Draws a scene, at one of two sizes.
 import extra/tui { Color, Frame }
 import ./geometry { Cell, Mirrors }
-import ./scene { Obstruction, Scene }
+import ./scene { Obstacle, Obstruction, Scene, Tile }
 import ./shard { Shard }
 import ./sprites { Joins, Sprite }
 
@@ -115,12 +115,34 @@ fn cells_to_light(shown: Scene, found: Obstruction) -> List<Cell> {
   if found.obstacle is :dust { [found.cell, shown.dust] } else { [found.cell] }
 }
 
+// Whether the obstacle is this tile, and one that the dust or glass can be drawn over.
+table can_be_covered(obstacle: Obstacle, tile: Tile) -> Bool {
+  :scratch | :scratch => true
+  :pit     | :pit     => true
+  :rim     | :rim     => true
+  _        | _        => false
+}
+
+fn lit_sprite_at(shown: Scene, cell: Cell, highlights: [Obstruction]) -> Sprite {
+  var sprite = sprite_at(shown, cell)
+  tile = shown.tile_at(cell)
+  if highlights.any(found => found.cell == cell and can_be_covered(found.obstacle, tile)) {
+    sprite = sprite.uncovering(terrain_at(shown, cell))
+  }
+
+  sprite.highlighted()
+}
+
 // Draws the scene in the middle of the frame.
 pub fn draw(edit frame: Frame, shown: Scene, highlights: [Obstruction], scale: Scale) {
   lit = highlights.flat_map(found => cells_to_light(shown, found))
   for cell, _ in shown.layout.tiles {
-    var sprite = sprite_at(shown, cell)
-    if lit.has(cell) { sprite = sprite.highlighted() }
+    sprite = if lit.has(cell) {
+      lit_sprite_at(shown, cell, highlights)
+    } else {
+      sprite_at(shown, cell)
+    }
+
     column = (frame.columns - scale.columns) / 2 + cell.x * scale.columns
     row = (frame.rows - scale.rows) / 2 + cell.y * scale.rows
     put_sprite(edit frame, column, row, sprite, scale)

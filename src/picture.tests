@@ -84,7 +84,7 @@ test "the glass on the screen is symmetrical all through each solution" {
 fn expect_drawn(shown: Scene, highlights: [Obstruction], lit: [Cell]) {
   for scale in Scale.all {
     frame = whole_picture(shown, highlights, scale)
-    looks.expect_picture(frame, frame.columns, scale, shown, Set.of(lit))
+    looks.expect_picture(frame, frame.columns, scale, shown, Set.of(lit), highlights)
   }
 }
 

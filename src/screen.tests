@@ -46,7 +46,7 @@ fn Window.expect_screen(self, frame: Frame, shown: Scene, blamed: Set<Obstructio
     blamed.map(found => if shown.layout.tiles.has(found.cell) { found.cell } else { shown.dust })
 
   if blamed.any(found => found.obstacle is :dust) { lit.push(shown.dust) }
-  looks.expect_picture(frame, @columns - panel_columns, @scale, shown, Set.of(lit))
+  looks.expect_picture(frame, @columns - panel_columns, @scale, shown, Set.of(lit), blamed.keys())
 
   active = match model.lines_of(shown.mirrors()) {
     "|-" => "+"

@@ -82,6 +82,12 @@ pub fn seam(mirrors: Mirrors, ground: Color) -> Sprite {
   painted(seam_shape(mirrors), silver, ground)
 }
 
+// Half of this sprite and half of the one under it: the upper half if it's large, or else the left.
+pub fn Sprite.uncovering(self, beneath: Sprite) -> Sprite {
+  small = "{@shape.small.char_list()[0]}{beneath.shape.small.char_list()[1]}"
+  Sprite { ..self, shape: shape(@shape.top, beneath.shape.bottom, small) }
+}
+
 // In reverse video, a full block would pass for bare floor, and bare floor for a true piece.
 fn fit_to_reverse(row: Str) -> Text {
   if row.is_blank() { "!".repeat(row.size) } else { row.replace("█", "■") }

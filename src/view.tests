@@ -49,7 +49,7 @@ test "a scratch or a pit that's to blame shows from under the dust or glass" {
   (number, keys, sentence, large, small) = each(
     (7, "ssdsa", "hit a scratch", "`▄▄'\n/// ", "@/"),
     (11, "swwwadwwwwwwdwa", "land on a scratch", "`▄▄'\n/// ", "@/"),
-    (5, "dssaa", "open pit", "■▛▜■\n╰──╯", "▐)"),
+    (5, "dssaa", "walk into an open", "■▛▜■\n╰──╯", "▐)"),
     (14, "aww ", "land on a scratch", "▟▛▜▙\n/// ", "▐/"),
   )
 
