@@ -22,6 +22,7 @@ fn is_typed(letters: Str) -> Bool {
   "{letters}{letters.upper_ascii()}".char_list().any(letter => ui.is_pressed(:char(letter)))
 }
 
+// The keys that change the try.
 fn handle_play(edit state: App) {
   for direction in Direction.all {
     (arrow, letters) = keys_for(direction)
@@ -30,6 +31,10 @@ fn handle_play(edit state: App) {
 
   if is_typed("uz") or ui.is_pressed(:backspace) { state.undo() }
   if is_typed("r") { state.restart() }
+}
+
+// The keys that work in a window of any size.
+fn handle_commands(edit state: App) {
   if is_typed("n") or (state.has_escaped() and ui.is_pressed(:enter)) { state.change_chamber(1) }
   if is_typed("p") { state.change_chamber(-1) }
   if ui.is_pressed(:char(' ')) { state.peek() }
@@ -52,12 +57,15 @@ fn ask_for_room(state: App) {
   ui.text("This window is too small. Enlarge it, or press {way_out}.")
 }
 
-fn stage(state: App, columns: Size, rows: Size) {
-  (shown, highlights) = state.sight()
-  scale = picture.scale_for(shown.layout.radius, columns - panel.width - 1, rows)
-    else return ask_for_room(state)
+fn stage(edit state: App, columns: Size, rows: Size) {
+  radius = state.play.now.board.scene.layout.radius
+  scale = picture.scale_for(radius, columns - panel.width - 1, rows) else return ask_for_room(state)
 
-  side = 2 * shown.layout.radius + 1
+  // The try can only be changed here, where it's about to be drawn.
+  if state.mode is :playing { handle_play(edit state) }
+
+  (shown, highlights) = state.sight()
+  side = 2 * radius + 1
   picture_width = side * scale.columns
   height = max(side * scale.rows, panel.height)
   margins = ((columns - picture_width - panel.width - 1) / 2, max(rows - height, 0) / 2)
@@ -77,7 +85,7 @@ fn help_page(columns: Size, rows: Size) {
 
 // This runs several times for each key or timer, so the state only changes inside a handler.
 pub fn show(edit state: App) {
-  if state.mode is :playing { handle_play(edit state) } else { resume_at_any_key(edit state) }
+  if state.mode is :playing { handle_commands(edit state) } else { resume_at_any_key(edit state) }
   if state.is_replay_running() and ui.every("replay", replay_pace) { state.advance_replay() }
 
   ui.column(height: :fill, style: Style { color: sprites.white, background: sprites.night }, () => {
@@ -85,7 +93,7 @@ pub fn show(edit state: App) {
       if state.mode is :reading_help {
         help_page(columns, rows)
       } else {
-        stage(state, columns, rows)
+        stage(edit state, columns, rows)
       }
     })
   })

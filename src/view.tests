@@ -235,6 +235,72 @@ test "a window that's too small says so" {
   expect sitting.render().text().contains("too small")
 }
 
+test "while the window is too small, nothing moves, then or later" {
+  var sitting = Sitting.new(1)
+  before = sitting.press("dww")
+  expect before.text().contains("3 (par")
+
+  sitting.session.resize((30, 5))
+  _ = sitting.press(each("wuur", "\x1b[A", "K", "z", "\x7f", "R"))
+  sitting.session.resize((80, 24))
+  expect sitting.render().runs() == before.runs()
+  expect sitting.press("u").text() == screen_after(1, "dw")
+}
+
+test "a chamber that doesn't fit can be left for one that does" {
+  var sitting = Sitting.new(2)
+  sitting.session.resize((50, 13))
+  before = sitting.press("as").text()
+  expect before.contains("2 (par 20)")
+
+  // Keys that arrive together are each judged by the chamber that's open by then.
+  if each(true, false) {
+    expect sitting.press("n").text().contains("too small")
+    expect sitting.press("wp").text() == before
+  } else {
+    expect sitting.press("nwpu").text().contains("1 (par 20)")
+  }
+
+  sitting.session.resize((80, 24))
+  expect sitting.press("n").text() == screen_after(3, "")
+}
+
+test "the keys that don't change the try still work in a window that's too small" {
+  (keys, key) =
+    each(("", "n"), ("", "p"), ("", " "), ("", "v"), ("", "?"), (solution_keys(9), "\r"))
+  var sitting = Sitting.new(9)
+  _ = sitting.press(keys)
+  sitting.session.resize((30, 5))
+  _ = sitting.press(key)
+  sitting.session.resize((80, 24))
+  expect sitting.render().text() == screen_after(9, keys + key)
+}
+
+test "the key that leaves the help, a peek or a solution doesn't also change the try" {
+  keys = "a" + each("?", " ", "v") + each("a", "u", "r")
+  expect screen_after(14, keys) == screen_after(14, "a")
+}
+
+type KeyChoices = List<u8> where it.size <= 30
+
+test "a key changes the try as usual, unless the notice is showing" (
+  number: app.ChamberNumber,
+  choices: KeyChoices,
+  seed: u64,
+) {
+  keys = ["w", "a", "s", "d", "u", "r", "n", "p", " ", "v", "?", "\r"]
+  var sitting = Sitting.new(number), roomy = Sitting.new(number), rng = random.new(seed)
+  for choice in choices {
+    // These sizes are on each side of what each chamber needs.
+    sitting.session.resize((48 + rng.below(8), 10 + rng.below(5)))
+    is_blind = sitting.render().text().contains("too small") and sitting.state.mode is :playing
+    key = keys[choice % keys.size]
+    _ = sitting.press(key)
+    if not (is_blind and "wasdur".contains(key)) { _ = roomy.press(key) }
+    expect sitting.state == roomy.state
+  }
+}
+
 test "a window that shrinks during a solution doesn't say that q quits" {
   var sitting = Sitting.new(1)
   _ = sitting.press("v")
