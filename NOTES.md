@@ -42,8 +42,8 @@
 - A highlight is on each cell where the collision would be, though what would collide may not be
   there yet. If glass would hit the dust, the dust is lit too. The message names just one of the
   obstacles. Lit floor is drawn with `!`, and lit solid glass with `■`.
-- Where a scratch, a pit or the rim is to blame, and lies under the dust or glass, the lit cell shows
-  half of each: the obstacle below in the large picture, and on the right in the small one.
+- Where a scratch, a pit or another tile is to blame, and lies under the dust or glass, the lit cell
+  shows half of each: the obstacle below in the large picture, and on the right in the small one.
 - Glass that overhangs an open pit can't be pushed at that cell, since the dust would fall in.
 - Beyond the rim is a wall that isn't drawn. Walking into it highlights the dust's own cell.
 - A restart can be undone. Undo and restart act only on the open chamber.

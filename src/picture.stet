@@ -115,18 +115,20 @@ fn cells_to_light(shown: Scene, found: Obstruction) -> List<Cell> {
   if found.obstacle is :dust { [found.cell, shown.dust] } else { [found.cell] }
 }
 
-// Whether the obstacle is this tile, and one that the dust or glass can be drawn over.
-table can_be_covered(obstacle: Obstacle, tile: Tile) -> Bool {
-  :scratch | :scratch => true
+// Whether the obstacle is the tile itself, which the dust or glass may be drawn over.
+table is_tile(obstacle: Obstacle, tile: Tile) -> Bool {
+  :wall    | :wall    => true
   :pit     | :pit     => true
+  :scratch | :scratch => true
   :rim     | :rim     => true
+  :exit    | :exit    => true
   _        | _        => false
 }
 
 fn lit_sprite_at(shown: Scene, cell: Cell, highlights: [Obstruction]) -> Sprite {
   var sprite = sprite_at(shown, cell)
   tile = shown.tile_at(cell)
-  if highlights.any(found => found.cell == cell and can_be_covered(found.obstacle, tile)) {
+  if highlights.any(found => found.cell == cell and is_tile(found.obstacle, tile)) {
     sprite = sprite.uncovering(terrain_at(shown, cell))
   }
 

@@ -43,6 +43,12 @@ test "the dust doesn't hide a reflection in a peek" {
   expect small_picture(shown, []).text().lines()[1] == "▐▌//██"
 }
 
+test "an exit that's to blame shows from under glass" {
+  var shown = plan.parse("# > #\n. @ .\n# # #", [:vertical])
+  shown.shards = [Shard { hue: :ruby, cells: [Cell { x: 0, y: -1 }] }]
+  expect ui.highlighted_text(small_picture(shown, shown.obstructions())).trim() == "■>"
+}
+
 test "the picture shrinks to fit" {
   expect scale_for(6, 52, 24) == :large
   expect scale_for(6, 51, 24) == :small and scale_for(6, 52, 23) == :small
@@ -266,8 +272,13 @@ fn random_covered_refusal(
 }
 
 test "a lit cell shows what's blamed there, and what's on top of it" (seed: u64) {
-  (obstacle, cover) =
-    each((Obstacle.scratch, Obstacle.dust), (:scratch, :shard), (:pit, :shard), (:rim, :dust))
+  (obstacle, cover) = each(
+    (Obstacle.scratch, Obstacle.dust),
+    (:scratch, :shard),
+    (:pit, :shard),
+    (:rim, :dust),
+    (:exit, :shard),
+  )
 
   var rng = random.new(seed)
   (shown, blamed) = random_covered_refusal(edit rng, obstacle, cover)
