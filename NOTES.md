@@ -55,7 +55,7 @@
   chamber has been escaped in one sitting.
 - Without color, each kind of standing glass has a look of its own, which its true piece and its
   reflections share. Sunk and lit glass don't show their kind.
-- In 16 colors, sapphire stands out from the floor as well as the other kinds do.
+- In 16 colors, sapphire is cyan, so that it stands out from the blue floor as well as the others do.
 - In a short window, keys share lines of their list. While the notice that it's too small is showing,
   keys that move, undo or restart do nothing, then or later. The others still work.
 - In the help, a peek or a solution, any plain key, even q, only goes back to the game.

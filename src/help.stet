@@ -1,4 +1,5 @@
 // The page that says what everything is.
+import colors { ColorSupport }
 import extra/term_ui as ui
 import extra/tui { Style }
 import ./picture { Scale }
@@ -10,28 +11,33 @@ const small_height = 15  // with small sprites, in the narrowest window
 
 const ground = sprites.dark_floor
 
-const legend: List<(Sprite, Text)> = [
-  (sprites.dust(ground), "You, a speck of dust. You have no double."),
-  (sprites.exit, "The way out."),
-  (sprites.standing_glass(:ruby, true, Joins {}, ground), "A true shard. Walk into it to push it."),
-  (
-    sprites.standing_glass(:ruby, false, Joins {}, ground),
-    "A reflection. Push one, and all move or none does.",
-  ),
-  (sprites.pit, "A pit. You can't cross until glass fills it."),
-  (sprites.sunk_glass(:ruby, true), "Sunk glass. A dot marks the true piece."),
-  (sprites.scratch(ground), "A scratch. It stops glass, but not you."),
-  (sprites.seam(:cross, ground), "The active mirrors. Anything can cross them."),
-  (sprites.rim, "The rim. Step onto it to change the mirrors."),
-]
+fn legend(palette: ColorSupport) -> List<(Sprite, Text)> {
+  [
+    (sprites.dust(ground), "You, a speck of dust. You have no double."),
+    (sprites.exit, "The way out."),
+    (
+      sprites.standing_glass(:ruby, true, Joins {}, ground, palette),
+      "A true shard. Walk into it to push it.",
+    ),
+    (
+      sprites.standing_glass(:ruby, false, Joins {}, ground, palette),
+      "A reflection. Push one, and all move or none does.",
+    ),
+    (sprites.pit, "A pit. You can't cross until glass fills it."),
+    (sprites.sunk_glass(:ruby, true, palette), "Sunk glass. A dot marks the true piece."),
+    (sprites.scratch(ground), "A scratch. It stops glass, but not you."),
+    (sprites.seam(:cross, ground), "The active mirrors. Anything can cross them."),
+    (sprites.rim, "The rim. Step onto it to change the mirrors."),
+  ]
+}
 
 // In a short window the sprites shrink, and then the blank lines go.
-pub fn show(rows: Size) {
+pub fn show(rows: Size, palette: ColorSupport) {
   scale: Scale = if rows >= height { :large } else { :small }
   is_spaced = rows >= small_height
   ui.label("Inside the Kaleidoscope", style: Style { color: sprites.brass, bold: true })
   if is_spaced { ui.label("") }
-  for (sprite, meaning) in legend {
+  for (sprite, meaning) in legend(palette) {
     ui.row(gap: 2, () => {
       ui.canvas(width: :fixed(scale.columns), height: :fixed(scale.rows), (edit frame) => {
         picture.put_sprite(edit frame, 0, 0, sprite, scale)

@@ -1,4 +1,5 @@
 // Draws a scene, at one of two sizes.
+import colors { ColorSupport }
 import extra/tui { Color, Frame }
 import ./geometry { Cell, Mirrors }
 import ./scene { Obstacle, Obstruction, Scene, Tile }
@@ -45,11 +46,11 @@ fn floor_at(mirrors: Mirrors, cell: Cell) -> Sprite {
   }
 }
 
-fn terrain_at(shown: Scene, cell: Cell) -> Sprite {
+fn terrain_at(shown: Scene, cell: Cell, palette: ColorSupport) -> Sprite {
   if shown.filling_at(cell) is some(index) {
     // Where shards share a pit, the first one's color keeps the pattern symmetrical.
     has_true_piece = shown.shards.any(glass => glass.is_sunk and glass.cells.has(cell))
-    return sprites.sunk_glass(shown.shards[index].hue, has_true_piece)
+    return sprites.sunk_glass(shown.shards[index].hue, has_true_piece, palette)
   }
 
   match shown.tile_at(cell) {
@@ -72,15 +73,15 @@ fn joins_at(glass: Shard, mirrors: Mirrors, cell: Cell) -> Joins {
   }
 }
 
-fn sprite_at(shown: Scene, cell: Cell) -> Sprite {
-  terrain = terrain_at(shown, cell)
+fn sprite_at(shown: Scene, cell: Cell, palette: ColorSupport) -> Sprite {
+  terrain = terrain_at(shown, cell, palette)
   ground = terrain.style.background
 
   // In a peek, a reflection may fall on the dust. The glass goes on top, to keep the pattern whole.
   if shown.shard_at(cell) is some(index) {
     glass = shown.shards[index]
     joins = joins_at(glass, shown.mirrors(), cell)
-    return sprites.standing_glass(glass.hue, glass.cells.has(cell), joins, ground)
+    return sprites.standing_glass(glass.hue, glass.cells.has(cell), joins, ground, palette)
   }
 
   // Dust that has reached the exit is gone.
@@ -125,24 +126,31 @@ table is_tile(obstacle: Obstacle, tile: Tile) -> Bool {
   _        | _        => false
 }
 
+// A lit cell has the same shape and style in every palette.
 fn lit_sprite_at(shown: Scene, cell: Cell, highlights: [Obstruction]) -> Sprite {
-  var sprite = sprite_at(shown, cell)
+  var sprite = sprite_at(shown, cell, :true_color)
   tile = shown.tile_at(cell)
   if highlights.any(found => found.cell == cell and is_tile(found.obstacle, tile)) {
-    sprite = sprite.uncovering(terrain_at(shown, cell))
+    sprite = sprite.uncovering(terrain_at(shown, cell, :true_color))
   }
 
   sprite.highlighted()
 }
 
 // Draws the scene in the middle of the frame.
-pub fn draw(edit frame: Frame, shown: Scene, highlights: [Obstruction], scale: Scale) {
+pub fn draw(
+  edit frame: Frame,
+  shown: Scene,
+  highlights: [Obstruction],
+  scale: Scale,
+  palette: ColorSupport,
+) {
   lit = highlights.flat_map(found => cells_to_light(shown, found))
   for cell, _ in shown.layout.tiles {
     sprite = if lit.has(cell) {
       lit_sprite_at(shown, cell, highlights)
     } else {
-      sprite_at(shown, cell)
+      sprite_at(shown, cell, palette)
     }
 
     column = (frame.columns - scale.columns) / 2 + cell.x * scale.columns

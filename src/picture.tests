@@ -1,4 +1,3 @@
-import colors { ColorSupport }
 import random
 import extra/term_ui as ui
 import ./board { Board }
@@ -7,12 +6,12 @@ import ./geometry { Direction, Symmetry }
 import ./looks
 import ./model
 import ./plan
-import ./scene { Obstacle }
+import ./shard { Hue }
 
 fn whole_picture(shown: Scene, highlights: [Obstruction], scale: Scale) -> Frame {
   side = 2 * shown.layout.radius + 1
   var frame = Frame.new((side * scale.columns, side * scale.rows))
-  draw(edit frame, shown, highlights, scale)
+  draw(edit frame, shown, highlights, scale, :true_color)
   frame
 }
 
@@ -27,7 +26,7 @@ test "each kind of thing has its own shape" {
 
 test "a long shard is drawn as one piece" {
   var frame = Frame.new((12, 6))
-  draw(edit frame, plan.parse(". . R\n. . R\n. @ .", [:vertical]), [], :large)
+  draw(edit frame, plan.parse(". . R\n. . R\n. @ .", [:vertical]), [], :large, :true_color)
   expect frame.text().lines()[..4]
     == ["▟▛▜▙ ⢸⡇ ▟██▙", "█▙▟█ ⢸⡇ ████", "█▛▜█ ⢸⡇ ████", "▜▙▟▛ ⢸⡇ ▜██▛"]
 }
@@ -150,12 +149,15 @@ fn appearance(sprite: Sprite, scale: Scale, palette: ColorSupport) -> List<(Char
   frame.runs().flat_map(row => as_seen(row, palette))
 }
 
-fn sprites_along_solutions() -> List<Sprite> {
+fn sprites_along_solutions(palette: ColorSupport) -> List<Sprite> {
   var found = List<Sprite>()
   for puzzle in chambers.all {
     var played = puzzle.start()
     for direction in puzzle.solution_steps() {
-      for cell, _ in played.scene.layout.tiles { found.push_unique(sprite_at(played.scene, cell)) }
+      for cell, _ in played.scene.layout.tiles {
+        found.push_unique(sprite_at(played.scene, cell, palette))
+      }
+
       _ = played.step(direction)
     }
   }
@@ -164,14 +166,40 @@ fn sprites_along_solutions() -> List<Sprite> {
 }
 
 test "on any terminal, a highlighted cell looks like nothing that isn't highlighted" {
-  drawn = sprites_along_solutions()
   for palette in [ColorSupport.no_color, :ansi16, :ansi256, :true_color] {
+    drawn = sprites_along_solutions(palette)
     for scale in Scale.all {
       unlit = Set.of(drawn.map(sprite => appearance(sprite, scale, palette)))
       mistaken = drawn.filter(sprite => unlit.has(appearance(sprite.highlighted(), scale, palette)))
       expect (palette, scale, Set.of(mistaken.map(sprite => sprite.shape.small)))
         == (palette, scale, Set())
     }
+  }
+}
+
+// Which of the eight basic colors a 16-color terminal is sent, and whether it's the bright one.
+fn basic_color(color: Color) -> (Int, Bool) {
+  sent = tui.format_runs([tui.Run { text: "x", style: tui.Style { color } }], :ansi16)
+  for code in 30..=97 {
+    if sent.contains(";{code}m") { return (code % 10, code >= 90) }
+  }
+
+  panic("no color was sent")
+}
+
+test "in 16 colors, each kind of glass is bright, and shares its color with no ground but its own" {
+  hue = each(Hue.all)
+  ink = sprites.standing_glass(hue, true, Joins {}, sprites.night, :ansi16).style.color
+  (basic, is_bright) = basic_color(ink)
+  expect is_bright
+  for floor in [sprites.dark_floor, sprites.seam_floor, sprites.light_floor, sprites.night] {
+    expect basic_color(floor).0 != basic
+  }
+
+  for other in Hue.all {
+    sunk = sprites.sunk_glass(other, true, :ansi16).style
+    expect (basic_color(sunk.color).0 == basic) == (other == hue)
+    expect (basic_color(sunk.background).0 == basic) == (other == hue)
   }
 }
 

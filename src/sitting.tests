@@ -1,16 +1,23 @@
 // Runs the view with no terminal, for the tests that type at it.
+import colors { ColorSupport }
 import extra/term_ui as ui
 import extra/tui { Frame }
 import ./app { App }
 import ./chambers
 import ./view
 
-pub data Sitting { state: App, session: ui.Session = ui.Session.new((80, 24)) }
+pub data Sitting {
+  state: App,
+  session: ui.Session = ui.Session.new((80, 24)),
+  palette: ColorSupport = :true_color,
+}
 
 pub fn Sitting.new(number: Int) -> Sitting { Sitting { state: App.new(number) } }
 
 pub fn Sitting.render(edit self) -> Frame {
-  @session.render((edit provider) => with ui.View = edit provider { view.show(edit @state) })
+  @session.render((edit provider) => with ui.View = edit provider {
+    view.show(edit @state, @palette)
+  })
 }
 
 pub fn Sitting.press(edit self, keys: Str) -> Frame {

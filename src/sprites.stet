@@ -1,4 +1,5 @@
 // How each thing looks. Each kind has its own shape, though shards differ only in color.
+import colors { ColorSupport }
 import extra/tui { Color, Style }
 import ./geometry { Mirrors }
 import ./shard { Hue }
@@ -22,18 +23,23 @@ pub const dark_floor = Color.rgb(30, 28, 58)
 pub const seam_floor = Color.rgb(38, 35, 70)
 pub const light_floor = Color.rgb(46, 42, 82)
 
-table glass(hue: Hue) -> Color {
-  :ruby     => :rgb(255, 70, 120)
-  :emerald  => :rgb(50, 225, 115)
-  :sapphire => :rgb(70, 160, 255)
-  :amethyst => :rgb(205, 120, 255)
+// In 16 colors the floor is blue, so sapphire is bright cyan.
+table glass(hue: Hue, palette: ColorSupport) -> Color {
+  :ruby     | _       => :rgb(255, 70, 120)
+  :emerald  | _       => :rgb(50, 225, 115)
+  :sapphire | :ansi16 => :numbered(14)
+  :sapphire | _       => :rgb(70, 160, 255)
+  :amethyst | _       => :rgb(205, 120, 255)
 }
 
-table deep_glass(hue: Hue) -> Color {
-  :ruby     => :rgb(70, 15, 35)
-  :emerald  => :rgb(10, 60, 38)
-  :sapphire => :rgb(15, 40, 80)
-  :amethyst => :rgb(55, 28, 75)
+// The nearest of 16 colors to deep emerald is cyan, which would pass for sapphire.
+table deep_glass(hue: Hue, palette: ColorSupport) -> Color {
+  :ruby     | _       => :rgb(70, 15, 35)
+  :emerald  | :ansi16 => :green
+  :emerald  | _       => :rgb(10, 60, 38)
+  :sapphire | :ansi16 => :cyan
+  :sapphire | _       => :rgb(15, 40, 80)
+  :amethyst | _       => :rgb(55, 28, 75)
 }
 
 // Walls and pits are plain gray. With any tint, 16 colors would make them as blue as the floor.
@@ -46,21 +52,27 @@ pub fn floor(ground: Color) -> Sprite { painted(shape("    ", "    ", "  "), whi
 pub fn scratch(ground: Color) -> Sprite { painted(shape(" ///", "/// ", "//"), white, ground) }
 pub fn dust(ground: Color) -> Sprite { painted(shape("`▄▄'", ",▀▀.", "@ "), white, ground) }
 
-pub fn sunk_glass(hue: Hue, is_true_piece: Bool) -> Sprite {
+pub fn sunk_glass(hue: Hue, is_true_piece: Bool, palette: ColorSupport) -> Sprite {
   outline = if is_true_piece { shape("░▗▖░", "░▝▘░", "░▪") } else { shape("░░░░", "░░░░", "░░") }
-  painted(outline, glass(hue), deep_glass(hue))
+  painted(outline, glass(hue, palette), deep_glass(hue, palette))
 }
 
 // The sides of a cell on which the same shard goes on.
 pub data Joins { up: Bool = false, down: Bool = false, left: Bool = false, right: Bool = false }
 
 // A true piece is solid, and a reflection is hollow. Only a shard's outer corners are cut off.
-pub fn standing_glass(hue: Hue, is_true_piece: Bool, joins: Joins, ground: Color) -> Sprite {
+pub fn standing_glass(
+  hue: Hue,
+  is_true_piece: Bool,
+  joins: Joins,
+  ground: Color,
+  palette: ColorSupport,
+) -> Sprite {
   core = if is_true_piece { shape("██", "██", "██") } else { shape("▛▜", "▙▟", "▐▌") }
   top = corner("▟", joins.up or joins.left) + core.top + corner("▙", joins.up or joins.right)
   bottom =
     corner("▜", joins.down or joins.left) + core.bottom + corner("▛", joins.down or joins.right)
-  painted(shape(top, bottom, core.small), glass(hue), ground)
+  painted(shape(top, bottom, core.small), glass(hue, palette), ground)
 }
 
 fn corner(cut: Str, is_joined: Bool) -> Text {

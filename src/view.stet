@@ -1,4 +1,5 @@
 // How the screen is laid out, and what each key does.
+import colors { ColorSupport }
 import extra/term_ui as ui
 import extra/tui { Key, Style }
 import ./app { App }
@@ -57,7 +58,7 @@ fn ask_for_room(state: App) {
   ui.text("This window is too small. Enlarge it, or press {way_out}.")
 }
 
-fn stage(edit state: App, columns: Size, rows: Size) {
+fn stage(edit state: App, columns: Size, rows: Size, palette: ColorSupport) {
   radius = state.play.now.board.scene.layout.radius
   scale = picture.scale_for(radius, columns - panel.width - 1, rows) else return ask_for_room(state)
 
@@ -72,28 +73,28 @@ fn stage(edit state: App, columns: Size, rows: Size) {
   ui.row(height: :fill, gap: 1, padding: margins, () => {
     ui.canvas(
       width: :fixed(picture_width),
-      (edit frame) => picture.draw(edit frame, shown, highlights, scale),
+      (edit frame) => picture.draw(edit frame, shown, highlights, scale, palette),
     )
     panel.show(state, rows)
   })
 }
 
-fn help_page(columns: Size, rows: Size) {
+fn help_page(columns: Size, rows: Size, palette: ColorSupport) {
   margins = (max(columns - help.width, 0) / 2, max(rows - help.height, 0) / 2)
-  ui.column(padding: margins, () => help.show(rows))
+  ui.column(padding: margins, () => help.show(rows, palette))
 }
 
 // This runs several times for each key or timer, so the state only changes inside a handler.
-pub fn show(edit state: App) {
+pub fn show(edit state: App, palette: ColorSupport) {
   if state.mode is :playing { handle_commands(edit state) } else { resume_at_any_key(edit state) }
   if state.is_replay_running() and ui.every("replay", replay_pace) { state.advance_replay() }
 
   ui.column(height: :fill, style: Style { color: sprites.white, background: sprites.night }, () => {
     ui.with_size((columns, rows) => {
       if state.mode is :reading_help {
-        help_page(columns, rows)
+        help_page(columns, rows, palette)
       } else {
-        stage(edit state, columns, rows)
+        stage(edit state, columns, rows, palette)
       }
     })
   })
