@@ -53,8 +53,8 @@
   keeps its best mark through an undo, a restart or a visit to another.
 - Watching a solution earns no mark, and keeps the player's own try. The ending is shown once every
   chamber has been escaped in one sitting.
-- Without color, each kind of standing glass has a look of its own, which its true piece and its
-  reflections share. Sunk and lit glass don't show their kind.
+- Without color, each kind of standing glass bears its own letter, which its true piece and its
+  reflections share. Sunk and lit glass have none. In any color, even 16, no glass has a letter.
 - In 16 colors, sapphire is cyan, so that it stands out from the blue floor as well as the others do.
 - In a short window, keys share lines of their list. While the notice that it's too small is showing,
   keys that move, undo or restart do nothing, then or later. The others still work.

@@ -1,5 +1,6 @@
 // Checks a picture cell by cell against how a scene should look. It shares nothing with the code
 // that draws, and takes its reflections from the plain model.
+import colors { ColorSupport }
 import extra/tui { Color, Frame, Style }
 import ./geometry { Cell, Mirrors }
 import ./model
@@ -43,15 +44,29 @@ fn corner(glass: [Cell], cell: Cell, dx: Int, dy: Int, cut: Str) -> Text {
   if beside.any(other => glass.has(other)) { "█" } else { cut }
 }
 
-fn standing_look(glass: [Cell], cell: Cell, is_true: Bool) -> Text {
-  (top, bottom, small) = if is_true { ("██", "██", "██") } else { ("▛▜", "▙▟", "▐▌") }
+// The middle of standing glass. It's lettered with its kind, if one is given.
+table core_look(is_true: Bool, kind: Hue?) -> (Str, Str, Str) {
+  true  | none            => ("██", "██", "██")
+  true  | some(:ruby)     => ("█R", "██", "█R")
+  true  | some(:emerald)  => ("█E", "██", "█E")
+  true  | some(:sapphire) => ("█S", "██", "█S")
+  true  | some(:amethyst) => ("█A", "██", "█A")
+  false | none            => ("▛▜", "▙▟", "▐▌")
+  false | some(:ruby)     => ("▛r", "▙▟", "▐r")
+  false | some(:emerald)  => ("▛e", "▙▟", "▐e")
+  false | some(:sapphire) => ("▛s", "▙▟", "▐s")
+  false | some(:amethyst) => ("▛a", "▙▟", "▐a")
+}
+
+fn standing_look(glass: [Cell], cell: Cell, is_true: Bool, kind: Hue?) -> Text {
+  (top, bottom, small) = core_look(is_true, kind)
   upper = corner(glass, cell, -1, -1, "▟") + top + corner(glass, cell, 1, -1, "▙")
   lower = corner(glass, cell, -1, 1, "▜") + bottom + corner(glass, cell, 1, 1, "▛")
   "{upper}|{lower}|{small}"
 }
 
 // Paints from the bottom up: the tiles, sunk glass, the dust and standing glass.
-fn looks_of(shown: Scene) -> Map<Cell, (Text, Hue?)> {
+fn looks_of(shown: Scene, palette: ColorSupport, lit: Set<Cell>) -> Map<Cell, (Text, Hue?)> {
   var looks = Map<Cell, (Text, Hue?)>()
   for cell, tile in shown.layout.tiles {
     lines = mirrors_through(cell, shown.mirrors())
@@ -71,7 +86,8 @@ fn looks_of(shown: Scene) -> Map<Cell, (Text, Hue?)> {
   for piece in shown.shards.filter(piece => not piece.is_sunk).reversed() {
     glass = model.seen(shown, piece)
     for cell in glass {
-      looks[cell] = (standing_look(glass, cell, piece.cells.has(cell)), piece.hue)
+      kind: Hue? = if palette is :no_color and not lit.has(cell) { piece.hue } else { none }
+      looks[cell] = (standing_look(glass, cell, piece.cells.has(cell), kind), piece.hue)
     }
   }
 
@@ -115,13 +131,14 @@ pub fn expect_picture(
   frame: Frame,
   columns: Int,
   scale: Scale,
+  palette: ColorSupport,
   shown: Scene,
   lit: Set<Cell>,
   blamed: [Obstruction],
 ) {
   (width, height) = if scale is :large { (4, 2) } else { (2, 1) }
   marks = marks_of(frame)
-  for cell, (look, hue) in looks_of(shown) {
+  for cell, (look, hue) in looks_of(shown, palette, lit) {
     tile = shown.tile_at(cell)
     is_tile_blamed = blamed.any(found => found.cell == cell and found.obstacle.name == tile.name)
     expected = if lit.has(cell) { lit_look(look, tile, is_tile_blamed) } else { look }

@@ -44,6 +44,15 @@ test "a number chooses the first chamber" {
   expect main() == 0 and Stdout.out.contains("The Brass Rim")
 }
 
+test "glass is lettered just when the terminal has no color" {
+  run_as_written()
+  has_color = each(true, false)
+  Env.vars["TERM"] = "xterm-256color"
+  if not has_color { Env.vars["NO_COLOR"] = "1" }
+  Stdin.after(1s, "q")
+  expect main() == 0 and Stdout.out.contains("▟█R▙") != has_color
+}
+
 test "a chamber that doesn't exist is refused" {
   run_as_written()  // A damaged argument could name a real chamber.
   Env.arguments = [each("0", "15", "rim")]

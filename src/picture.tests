@@ -89,7 +89,7 @@ test "the glass on the screen is symmetrical all through each solution" {
 fn expect_drawn(shown: Scene, highlights: [Obstruction], lit: [Cell]) {
   for scale in Scale.all {
     frame = whole_picture(shown, highlights, scale)
-    looks.expect_picture(frame, frame.columns, scale, shown, Set.of(lit), highlights)
+    looks.expect_picture(frame, frame.columns, scale, :true_color, shown, Set.of(lit), highlights)
   }
 }
 
@@ -166,11 +166,12 @@ fn sprites_along_solutions(palette: ColorSupport) -> List<Sprite> {
 }
 
 test "on any terminal, a highlighted cell looks like nothing that isn't highlighted" {
+  lit = sprites_along_solutions(:true_color).map(sprite => sprite.highlighted())
   for palette in [ColorSupport.no_color, :ansi16, :ansi256, :true_color] {
     drawn = sprites_along_solutions(palette)
     for scale in Scale.all {
       unlit = Set.of(drawn.map(sprite => appearance(sprite, scale, palette)))
-      mistaken = drawn.filter(sprite => unlit.has(appearance(sprite.highlighted(), scale, palette)))
+      mistaken = lit.filter(sprite => unlit.has(appearance(sprite, scale, palette)))
       expect (palette, scale, Set.of(mistaken.map(sprite => sprite.shape.small)))
         == (palette, scale, Set())
     }
@@ -213,6 +214,26 @@ fn text_at(whole: Frame, scale: Scale, cell: Cell) -> List<Char> {
   (left, top) = ((cell.x + radius) * scale.columns, (cell.y + radius) * scale.rows)
   looks.marks_of(whole)[top..top + scale.rows]
     .flat_map(row => row[left..left + scale.columns].map(((symbol, _)) => symbol))
+}
+
+test "without color, the last chamber's glass has eight looks, and a letter pairs them" {
+  (scale, palette) = (each(Scale.all), each(ColorSupport.no_color, :plain))
+  shown = chambers.all[13].start().scene
+  var frame = Frame.new((13 * scale.columns, 13 * scale.rows))
+  draw(edit frame, shown, [], scale, palette)
+
+  var letters = Set<Char>(), kinds = Set<(Hue, Char)>()
+  for piece in shown.shards {
+    for cell in model.seen(shown, piece) {
+      drawn = text_at(frame, scale, cell)
+      [letter] = drawn.filter(mark => mark is 'a'..='z' | 'A'..='Z') else panic("not one letter")
+      expect (letter is 'A'..='Z') == piece.cells.has(cell)
+      letters.add(letter)
+      kinds.add((piece.hue, letter.lower_ascii()))
+    }
+  }
+
+  expect letters.size == 8 and kinds.size == 4
 }
 
 fn is_there(now: Scene, obstacle: Obstacle, cell: Cell) -> Bool {

@@ -1,4 +1,5 @@
 // Types at the game, and compares the picture and the words on its screen with the plain model.
+import colors { ColorSupport }
 import extra/tui { Frame }
 import ./app { ChamberNumber }
 import ./chambers
@@ -9,10 +10,12 @@ import ./picture { Scale }
 import ./scene { Obstacle, Obstruction, Scene }
 import ./sitting { Sitting, solution_keys }
 
-// The two sizes that README.md promises.
-table Window | columns: Int | rows: Int | scale: Scale {
-  usual      | 80           | 24        | :large
-  smallest   | 54           | 13        | :small
+// The two sizes that README.md promises, with and without color.
+table Window        | columns: Int | rows: Int | scale: Scale | palette: ColorSupport {
+  usual             | 80           | 24        | :large       | :true_color
+  smallest          | 54           | 13        | :small       | :true_color
+  usual_no_color    | 80           | 24        | :large       | :no_color
+  smallest_no_color | 54           | 13        | :small       | :no_color
 }
 
 const panel_columns = 28
@@ -35,7 +38,7 @@ table name_of(obstacle: Obstacle) -> Str {
 }
 
 fn Window.open(self, number: Int) -> Sitting {
-  var game = Sitting.new(number)
+  var game = Sitting.new(number, @palette)
   game.session.resize((@columns, @rows))
   game
 }
@@ -46,7 +49,15 @@ fn Window.expect_screen(self, frame: Frame, shown: Scene, blamed: Set<Obstructio
     blamed.map(found => if shown.layout.tiles.has(found.cell) { found.cell } else { shown.dust })
 
   if blamed.any(found => found.obstacle is :dust) { lit.push(shown.dust) }
-  looks.expect_picture(frame, @columns - panel_columns, @scale, shown, Set.of(lit), blamed.keys())
+  looks.expect_picture(
+    frame,
+    @columns - panel_columns,
+    @scale,
+    @palette,
+    shown,
+    Set.of(lit),
+    blamed.keys(),
+  )
 
   active = match model.lines_of(shown.mirrors()) {
     "|-" => "+"

@@ -9,10 +9,12 @@ import ./view
 pub data Sitting {
   state: App,
   session: ui.Session = ui.Session.new((80, 24)),
-  palette: ColorSupport = :true_color,
+  palette: ColorSupport,
 }
 
-pub fn Sitting.new(number: Int) -> Sitting { Sitting { state: App.new(number) } }
+pub fn Sitting.new(number: Int, palette: ColorSupport = :true_color) -> Sitting {
+  Sitting { state: App.new(number), palette }
+}
 
 pub fn Sitting.render(edit self) -> Frame {
   @session.render((edit provider) => with ui.View = edit provider {

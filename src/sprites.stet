@@ -1,4 +1,4 @@
-// How each thing looks. Each kind has its own shape, though shards differ only in color.
+// How each thing looks. Each kind has its own shape. Shards differ in color, or else by a letter.
 import colors { ColorSupport }
 import extra/tui { Color, Style }
 import ./geometry { Mirrors }
@@ -60,7 +60,20 @@ pub fn sunk_glass(hue: Hue, is_true_piece: Bool, palette: ColorSupport) -> Sprit
 // The sides of a cell on which the same shard goes on.
 pub data Joins { up: Bool = false, down: Bool = false, left: Bool = false, right: Bool = false }
 
-// A true piece is solid, and a reflection is hollow. Only a shard's outer corners are cut off.
+// The middle two columns of standing glass. A true piece is solid, and a reflection is hollow.
+// Without color, each bears the initial of its kind, which for a true piece is a capital.
+fn glass_core(hue: Hue, is_true_piece: Bool, palette: ColorSupport) -> Shape {
+  initial = hue.name.first_bytes(1)
+  match (is_true_piece, palette) {
+    (true, :plain | :no_color) =>
+      shape("█{initial.upper_ascii()}", "██", "█{initial.upper_ascii()}")
+    (false, :plain | :no_color) => shape("▛{initial}", "▙▟", "▐{initial}")
+    (true, _) => shape("██", "██", "██")
+    (false, _) => shape("▛▜", "▙▟", "▐▌")
+  }
+}
+
+// Only a shard's outer corners are cut off.
 pub fn standing_glass(
   hue: Hue,
   is_true_piece: Bool,
@@ -68,7 +81,7 @@ pub fn standing_glass(
   ground: Color,
   palette: ColorSupport,
 ) -> Sprite {
-  core = if is_true_piece { shape("██", "██", "██") } else { shape("▛▜", "▙▟", "▐▌") }
+  core = glass_core(hue, is_true_piece, palette)
   top = corner("▟", joins.up or joins.left) + core.top + corner("▙", joins.up or joins.right)
   bottom =
     corner("▜", joins.down or joins.left) + core.bottom + corner("▛", joins.down or joins.right)

@@ -54,7 +54,7 @@ test "a scratch or a pit that's to blame shows from under the dust or glass" {
   )
 
   (size, look) = each(((80, 24), large), ((54, 13), small))
-  var sitting = Sitting.new(number)
+  var sitting = Sitting.new(number, each(ColorSupport.true_color, :ansi16, :no_color))
   sitting.session.resize(size)
   refused = sitting.press(keys)
   expect ui.highlighted_text(refused).trim() == look.trim()
@@ -205,6 +205,13 @@ test "the legend has each shape beside its meaning" {
   ] {
     expect page.contains(entry)
   }
+}
+
+test "without color, the legend has the lettered glass" {
+  var sitting = Sitting.new(1, :no_color)
+  sitting.session.resize((54, 13))
+  page = sitting.press("?").text()
+  expect page.contains("█R  A true") and page.contains("▐r  A reflection")
 }
 
 test "the smallest window says how to quit, and how to leave the help" {
