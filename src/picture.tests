@@ -321,6 +321,7 @@ fn random_covered_refusal(
 }
 
 test "a lit cell shows what's blamed there, and what's on top of it" (seed: u64) {
+  set_time_limit(120s)  // It draws many boards to find each of these.
   (obstacle, cover) = each(
     (Obstacle.scratch, Obstacle.dust),
     (:scratch, :shard),
