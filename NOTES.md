@@ -1,9 +1,7 @@
 # Notes
 
 ## Open questions about the spec
-- **What should a peek show where glass would land on the scratch that the dust is standing on?** A
-  small cell has room for two things. It shows the glass and the scratch, as a peek always draws
-  glass over the dust.
+None.
 
 ## Rules that must always hold
 1. My push moves the shard and every one of its reflections, or it moves nothing.
@@ -17,6 +15,11 @@
 7. I can always take a move back.
 8. My try never changes while the window is too small to show it.
 9. Changing chambers never loses or changes a try or a mark.
+10. Unless the game says that it isn't saving, quitting and starting again never loses or changes a
+    try or a mark.
+11. Whatever the save holds, the game starts, and never with a position that play couldn't reach or a
+    mark below par.
+12. The game never overwrites or removes a save that it couldn't load.
 
 ## Other rules that a player would notice
 - When the mirrors change, each true piece stays where it is, and its reflections are recast. That
@@ -26,7 +29,7 @@
   `-`, `/` or `\`, then turned by half, a quarter clockwise or a quarter the other way. If none has
   room, the refusal shows what stops the first.
 - Walls cover most of the rim, and all of it in a chamber that has only one set of mirrors.
-- Nothing is saved between runs, and every chamber is open from the start.
+- Every chamber is open from the start.
 - The dust pushes one shard at a time. A shard doesn't push another.
 - Glass can't go onto the rim or the exit.
 - A shard may overlap its own reflections, so it merges with them on a mirror and can pass through.
@@ -44,18 +47,33 @@
   obstacles. Lit floor is drawn with `!`, and lit solid glass with `■`.
 - Where a scratch, a pit or another tile is to blame, and lies under the dust or glass, the lit cell
   shows half of each: the obstacle below in the large picture, and on the right in the small one.
+- Where a peek lands glass on the scratch that the dust stands on, it shows the glass and the scratch.
 - Glass that overhangs an open pit can't be pushed at that cell, since the dust would fall in.
 - Beyond the rim is a wall that isn't drawn. Walking into it highlights the dust's own cell.
 - A restart can be undone. Undo and restart act only on the open chamber.
-- Each chamber keeps its own try for the sitting, with its whole undo history. One that was left
+- Each chamber keeps its own try, with its whole undo history, restarts included. One that was left
   escaped is still escaped. The first chamber follows the last.
 - Par is the length of the stored solution. An escape in par is marked ★, and any other ◆. A chamber
   keeps its best mark through an undo, a restart or a visit to another.
-- Watching a solution earns no mark, and keeps the player's own try. The ending is shown once every
-  chamber has been escaped in one sitting.
+- Watching a solution earns no mark, and keeps the player's own try.
+- m opens a page with each chamber's number, name, mark, fewest steps and par, and points out the open
+  one. Once every chamber has been escaped, in any runs, that page is the ending. It opens by itself
+  only on the step that earns the last missing mark.
 - Without color, each kind of standing glass bears its own letter, which its true piece and its
   reflections share. Sunk and lit glass have none. In any color, even 16, no glass has a letter.
+  The help explains the letters just when there are some.
 - In 16 colors, sapphire is cyan, so that it stands out from the blue floor as well as the others do.
 - In a short window, keys share lines of their list. While the notice that it's too small is showing,
   keys that move, undo or restart do nothing, then or later. The others still work.
-- In the help, a peek or a solution, any plain key, even q, only goes back to the game.
+- In the help, the progress page, a peek or a solution, any plain key, even q, only goes back to the game.
+- The tries, the marks and which chamber is open are kept between runs. A refusal, peek, solution or
+  page isn't. A number on the command line only chooses which chamber is open.
+- Ending by q, Ctrl-C, SIGTERM or closing the terminal keeps everything. A kill or a power cut loses
+  at most the last two seconds.
+- While one game is using the folder, a second says so in one line, and exits with 1.
+- A damaged save is kept under a name of its own, and the game starts afresh. The panel says so until
+  the first key, which also does its usual job.
+- If the folder or the save can't be opened at the start, that run saves nothing. A write that fails
+  is tried again at the next change and at quitting.
+- The panel says "Not saving" under `--no-save` and during a failure. If a failure lasts until
+  quitting, one line on standard error says why, and the exit status is the usual one.
