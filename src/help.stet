@@ -31,6 +31,17 @@ fn legend(palette: ColorSupport) -> List<(Sprite, Text)> {
   ]
 }
 
+const letters = "R ruby, E emerald, S sapphire, A amethyst. Lowercase is a reflection."
+const moving = "Move with the arrows, WASD or hjkl."
+const par = "Escape in par for a ★."
+const leaving = "Press any key to go back."
+
+// Either way, this takes three lines in the narrowest window.
+table footer(palette: ColorSupport) -> Text {
+  :plain or :no_color => "{letters} {moving}\n{par} {leaving}"
+  else                => "{moving} {par}\n{leaving}"
+}
+
 // In a short window the sprites shrink, and then the blank lines go.
 pub fn show(rows: Size, palette: ColorSupport) {
   scale: Scale = if rows >= height { :large } else { :small }
@@ -48,5 +59,5 @@ pub fn show(rows: Size, palette: ColorSupport) {
   }
 
   if is_spaced { ui.label("") }
-  ui.text("Move with the arrows, WASD or hjkl. Escape in par for a ★.\nPress any key to go back.")
+  ui.text(footer(palette))
 }

@@ -214,6 +214,24 @@ test "without color, the legend has the lettered glass" {
   expect page.contains("█R  A true") and page.contains("▐r  A reflection")
 }
 
+test "the help explains the letters just when there's no color, and loses no words to them" {
+  (palette, rows) = (each(ColorSupport.no_color, :plain, :ansi16), each(13..=27))
+  for columns in 54..=81 {
+    var sitting = Sitting.new(1, palette)
+    sitting.session.resize((columns, rows))
+    page = sitting.press("?").text().words().list().join(" ")
+    for words in ["R ruby, E emerald, S sapphire, A amethyst.", "Lowercase is a reflection."] {
+      expect page.contains(words) == (palette is not :ansi16)
+    }
+
+    for words in ["change the mirrors.", "WASD or hjkl.", "for a ★.", "any key to go back."] {
+      expect page.contains(words)
+    }
+
+    expect not page.contains("…")
+  }
+}
+
 test "the smallest window says how to quit, and how to leave the help" {
   var sitting = Sitting.new(14)
   sitting.session.resize((54, 13))
