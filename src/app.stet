@@ -13,6 +13,7 @@ pub type Mode =
   | peeking         // at what the next mirrors would show
   | watching(Play)  // the stored solution
   | reading_help
+  | reading_progress
 
 pub type App {
   pub readonly number: ChamberNumber,
@@ -146,6 +147,12 @@ pub fn App.open_help(edit self) {
   @mode = :reading_help
 }
 
+pub fn App.open_progress(edit self) {
+  claim @differs_only_in_mode(old self)
+
+  @mode = :reading_progress
+}
+
 pub fn App.resume(edit self) {
   claim @differs_only_in_mode(old self) and @mode is :playing
 
@@ -155,7 +162,7 @@ pub fn App.resume(edit self) {
 // The scene to draw, and what to highlight in it.
 pub fn App.sight(self) -> (Scene, List<Obstruction>) {
   match @mode {
-    :playing | :reading_help => (@play.now.board.scene, @play.obstructions())
+    :playing | :reading_help | :reading_progress => (@play.now.board.scene, @play.obstructions())
     :watching(replay) => (replay.now.board.scene, [])
     :peeking => preview_turn(@play.now.board.scene)
   }

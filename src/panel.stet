@@ -1,7 +1,7 @@
 // The words beside the picture.
 import extra/term_ui as ui
 import extra/tui { Run, Style }
-import ./app { App }
+import ./app { App, ChamberNumber }
 import ./board { Move }
 import ./chambers
 import ./geometry { Mirrors }
@@ -11,8 +11,8 @@ import ./sprites
 pub const width = 27
 pub const height = 20
 
-const muted = Style { color: :rgb(165, 165, 165) }
-const heading = Style { color: sprites.brass, bold: true }
+pub const muted = Style { color: :rgb(165, 165, 165) }
+pub const heading = Style { color: sprites.brass, bold: true }
 const warning = Style { color: sprites.alarm, bold: true }
 const cheer = Style { color: :rgb(255, 250, 205), bold: true }
 
@@ -60,7 +60,7 @@ fn message(state: App, obstructions: [Obstruction]) -> Run {
   match state.mode {
     :playing if state.has_escaped() => Run { text: farewell(state), style: cheer }
     :playing if state.play.outcome is some(:refused(move, _)) => complaint(move, obstructions)
-    :playing | :reading_help => Run { text: state.chamber().advice }
+    :playing | :reading_help | :reading_progress => Run { text: state.chamber().advice }
     :peeking if obstructions.is_empty() => Run { text: "This is what the next mirrors would show." }
     :peeking => complaint(:turn, obstructions)
     :watching(_) => Run { text: "This is the stored solution. Your own try is kept for you." }
@@ -87,17 +87,29 @@ fn fact(title: Str, value: Str) {
   ui.styled_text([Run { text: title.pad_end(8), style: muted }, Run { text: value }])
 }
 
-// A mark for each chamber: a star if it was escaped in par, and a diamond if that took longer.
+// A star if the chamber was escaped in par, and a diamond if that took longer.
+pub fn mark(state: App, number: ChamberNumber) -> Str {
+  match state.fewest_steps.get(number) {
+    none => "·"
+    some(steps) => if steps == chambers.all[number - 1].solution.size { "★" } else { "◆" }
+  }
+}
+
 fn progress(state: App) -> Text {
   var marks = ""
-  for at, puzzle in chambers.all {
-    marks.add(match state.fewest_steps.get(at + 1) {
-      none => "·"
-      some(steps) => if steps == puzzle.solution.size { "★" } else { "◆" }
-    })
+  for number in 1..=chambers.all.size { marks.add(mark(state, number)) }
+  marks
+}
+
+// Several keys on one line, each followed by what it does.
+fn key_line(entries: [(Str, Str)]) {
+  var runs = List<Run>()
+  for (key, action) in entries {
+    gap = if runs.is_empty() { "" } else { "  " }
+    runs.extend([Run { text: "{gap}{key} ", style: muted }, Run { text: action }])
   }
 
-  marks
+  ui.styled_text(runs)
 }
 
 fn keys(state: App, is_short: Bool) {
@@ -106,14 +118,15 @@ fn keys(state: App, is_short: Bool) {
   fact("Arrows", "move and push")
   if state.can_peek() { fact("Space", "see next mirrors") }
   if is_short {
-    fact("u, r, q", "undo, restart, quit")
-    fact("n, p", "next, previous")
-    fact("v, ?", "solution, help")
+    key_line([("u", "undo"), ("r", "restart"), ("q", "quit")])
+    key_line([("n", "next"), ("p", "previous"), ("?", "help")])
+    key_line([("v", "solution"), ("m", "my progress")])
   } else {
     fact("u", "undo")
     fact("r", "restart")
     fact("n, p", "next, previous")
     fact("v", "view the solution")
+    fact("m", "my progress")
     fact("?", "what's what")
     fact("q", "quit")
   }

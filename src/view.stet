@@ -7,6 +7,7 @@ import ./geometry { Direction }
 import ./help
 import ./panel
 import ./picture
+import ./progress_page
 import ./sprites
 
 const replay_pace = 300ms
@@ -40,6 +41,7 @@ fn handle_commands(edit state: App) {
   if is_typed("p") { state.change_chamber(-1) }
   if ui.is_pressed(:char(' ')) { state.peek() }
   if is_typed("v") { state.watch_solution() }
+  if is_typed("m") { state.open_progress() }
   if ui.is_pressed(:char('?')) { state.open_help() }
   if is_typed("q") { ui.quit() }
 }
@@ -90,12 +92,10 @@ pub fn show(edit state: App, palette: ColorSupport) {
   if state.is_replay_running() and ui.every("replay", replay_pace) { state.advance_replay() }
 
   ui.column(height: :fill, style: Style { color: sprites.white, background: sprites.night }, () => {
-    ui.with_size((columns, rows) => {
-      if state.mode is :reading_help {
-        help_page(columns, rows, palette)
-      } else {
-        stage(edit state, columns, rows, palette)
-      }
+    ui.with_size((columns, rows) => match state.mode {
+      :reading_help => help_page(columns, rows, palette)
+      :reading_progress => progress_page.show(state, columns, rows)
+      :playing | :peeking | :watching(_) => stage(edit state, columns, rows, palette)
     })
   })
 }

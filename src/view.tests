@@ -245,12 +245,12 @@ test "from 54 by 13 up, no words are cut off, and every action is listed" {
     var sitting = Sitting.new(number)
     sitting.session.resize((columns, rows))
     game = sitting.render().text()
-    for words in ["move", "undo", "restart", "previous", "solution", "?", "quit"] {
+    for words in ["move", "undo", "restart", "previous", "solution", "my progress", "?", "quit"] {
       expect game.contains(words)
     }
 
     expect game.contains("Space") == (number != 1)
-    for key in "?xvx x".chars { expect not sitting.press("{key}").text().contains("…") }
+    for key in "?xvx xmx".chars { expect not sitting.press("{key}").text().contains("…") }
   }
 }
 
@@ -292,7 +292,7 @@ test "a chamber that doesn't fit can be left for one that does" {
 
 test "the keys that don't change the try still work in a window that's too small" {
   (keys, key) =
-    each(("", "n"), ("", "p"), ("", " "), ("", "v"), ("", "?"), (solution_keys(9), "\r"))
+    each(("", "n"), ("", "p"), ("", " "), ("", "v"), ("", "m"), ("", "?"), (solution_keys(9), "\r"))
   var sitting = Sitting.new(9)
   _ = sitting.press(keys)
   sitting.session.resize((30, 5))
@@ -301,8 +301,8 @@ test "the keys that don't change the try still work in a window that's too small
   expect sitting.render().text() == screen_after(9, keys + key)
 }
 
-test "the key that leaves the help, a peek or a solution doesn't also change the try" {
-  keys = "a" + each("?", " ", "v") + each("a", "u", "r")
+test "the key that leaves a page, a peek or a solution doesn't also change the try" {
+  keys = "a" + each("?", "m", " ", "v") + each("a", "u", "r")
   expect screen_after(14, keys) == screen_after(14, "a")
 }
 
@@ -313,7 +313,7 @@ test "a key changes the try as usual, unless the notice is showing" (
   choices: KeyChoices,
   seed: u64,
 ) {
-  keys = ["w", "a", "s", "d", "u", "r", "n", "p", " ", "v", "?", "\r"]
+  keys = ["w", "a", "s", "d", "u", "r", "n", "p", " ", "v", "m", "?", "\r"]
   var sitting = Sitting.new(number), roomy = Sitting.new(number), rng = random.new(seed)
   for choice in choices {
     // These sizes are on each side of what each chamber needs.
@@ -337,7 +337,7 @@ test "a window that shrinks during a solution doesn't say that q quits" {
 test "q quits just when the screen says that it does" {
   var sitting = Sitting.new(9)
   sitting.session.resize((each(30, 49, 54, 80), each(5, 10, 13, 24)))
-  screen = sitting.press(each("", " ", "v", "?", solution_keys(9))).text()
+  screen = sitting.press(each("", " ", "v", "m", "?", solution_keys(9))).text()
   _ = sitting.press("q")
   expect sitting.session.has_quit() == screen.contains("quit")
 }

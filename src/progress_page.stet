@@ -1,0 +1,63 @@
+// The page that shows how the player has done in each chamber.
+import extra/term_ui as ui
+import extra/tui { Run, Style }
+import ./app { App, ChamberNumber }
+import ./chambers
+import ./panel
+
+const width = 54
+const height = 13
+
+// The chambers are listed in two halves, side by side. Each is as narrow as its contents allow.
+data Half { first: ChamberNumber, last: ChamberNumber }
+
+const halves: List<Half> = [
+  Half { first: 1, last: chambers.all.size / 2 },
+  Half { first: chambers.all.size / 2 + 1, last: chambers.all.size },
+]
+
+const steps_width = 6
+
+fn Half.name_width(self) -> Size {
+  var widest: Size = 0
+  for puzzle in chambers.all[@first - 1..@last] { widest = max(widest, puzzle.name.size) }
+  widest
+}
+
+fn Half.entry(self, state: App, number: ChamberNumber) {
+  puzzle = chambers.all[number - 1]
+  is_open = number == state.number
+  pointer = if is_open { ">" } else { " " }
+  place = "{number}".pad_start("{@last}".size)
+  name = puzzle.name.pad_end(@name_width())
+  fewest = if state.fewest_steps.get(number) is some(steps) { "{steps}" } else { "-" }
+  style = if is_open { panel.heading } else { Style {} }
+  ui.styled_text([
+    Run { text: "{pointer}{place} {panel.mark(state, number)} {name}", style },
+    Run { text: fewest.pad_start(steps_width), style },
+    Run { text: "/{puzzle.solution.size}", style: panel.muted },
+  ])
+}
+
+fn listing(state: App) {
+  ui.row(
+    gap: 1,
+    () => for half in halves {
+      ui.column(() => {
+        ui.label("best/par", style: panel.muted, align: :right)
+        for number in half.first..=half.last { half.entry(state, number) }
+      })
+    },
+  )
+}
+
+pub fn show(state: App, columns: Size, rows: Size) {
+  ui.column(padding: (max(columns - width, 0) / 2, max(rows - height, 0) / 2), () => {
+    ui.label("Inside the Kaleidoscope", style: panel.heading)
+    ui.label("You've escaped {state.fewest_steps.size} of {chambers.all.size} chambers.")
+    ui.label("")
+    listing(state)
+    ui.label("")
+    ui.label("Press any key to go back.")
+  })
+}
