@@ -42,6 +42,8 @@ pub fn App.has_escaped(self) -> Bool {
   @play.now.board.has_escaped()
 }
 
+pub fn App.has_every_mark(self) -> Bool { @fewest_steps.size == chambers.all.size }
+
 pub fn App.step(edit self, direction: Direction) {
   // The history is kept, and gains each step that was made.
   claim if not (old self).has_escaped() and @play.outcome is some(:made(_)) {
@@ -50,7 +52,14 @@ pub fn App.step(edit self, direction: Direction) {
     @play.stands_as(old @play)
   }
 
-  claim identical(self, App { ..old self, play: @play, fewest_steps: @fewest_steps })
+  claim identical(self, App { ..old self, play: @play, fewest_steps: @fewest_steps, mode: @mode })
+
+  // The ending opens by itself just when the last missing mark is earned.
+  claim if @has_every_mark() and not (old self).has_every_mark() {
+    @mode is :reading_progress
+  } else {
+    identical(@mode, old @mode)
+  }
 
   // Only an escape changes a mark, and then it's this chamber's, which keeps its best.
   spec marks = old @fewest_steps
@@ -65,8 +74,10 @@ pub fn App.step(edit self, direction: Direction) {
 
   @play.step(direction)
   if @has_escaped() {
+    had_every_mark = @has_every_mark()
     edit fewest = @fewest_steps.get_or_insert(@number, @play.now.steps)
     fewest = min(fewest, @play.now.steps)
+    if @has_every_mark() and not had_every_mark { @mode = :reading_progress }
   }
 }
 

@@ -14,7 +14,9 @@ pub const height = 20
 pub const muted = Style { color: :rgb(165, 165, 165) }
 pub const heading = Style { color: sprites.brass, bold: true }
 const warning = Style { color: sprites.alarm, bold: true }
-const cheer = Style { color: :rgb(255, 250, 205), bold: true }
+pub const cheer = Style { color: :rgb(255, 250, 205), bold: true }
+
+pub const daylight = "Daylight! You drift out of the kaleidoscope, the only one of you."
 
 table symbol(mirrors: Mirrors) -> Str {
   :vertical   => "|"
@@ -43,8 +45,8 @@ table refusal(move: Move, obstacle: Obstacle) -> Text {
 }
 
 fn farewell(state: App) -> Text {
-  if state.fewest_steps.size == chambers.all.size {
-    "Daylight! You drift out of the kaleidoscope, the only one of you."
+  if state.has_every_mark() {
+    daylight
   } else if state.play.now.steps == state.chamber().solution.size {
     "Out, without a wasted step! Enter goes on."
   } else {

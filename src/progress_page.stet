@@ -1,9 +1,12 @@
-// The page that shows how the player has done in each chamber.
+// The page that shows how the player has done in each chamber. With every mark, it's the ending.
+import colors { ColorSupport }
 import extra/term_ui as ui
 import extra/tui { Run, Style }
 import ./app { App, ChamberNumber }
 import ./chambers
 import ./panel
+import ./shard { Hue }
+import ./sprites
 
 const width = 54
 const height = 13
@@ -51,13 +54,58 @@ fn listing(state: App) {
   )
 }
 
-pub fn show(state: App, columns: Size, rows: Size) {
-  ui.column(padding: (max(columns - width, 0) / 2, max(rows - height, 0) / 2), () => {
-    ui.label("Inside the Kaleidoscope", style: panel.heading)
-    ui.label("You've escaped {state.fewest_steps.size} of {chambers.all.size} chambers.")
-    ui.label("")
-    listing(state)
-    ui.label("")
-    ui.label("Press any key to go back.")
+fn tally(state: App) {
+  ui.label("Inside the Kaleidoscope", style: panel.heading)
+  ui.label("You've escaped {state.fewest_steps.size} of {chambers.all.size} chambers.")
+  ui.label("")
+  listing(state)
+  ui.label("")
+  ui.label("Press any key to go back.")
+}
+
+// The dust, out in the sun.
+const sunrise: List<Text> = [
+  "⠑⢄      ⢣    ⢸⡇    ⡜      ⡠⠊",
+  "⠢⢄⡀     ⠑⢄     ⢣   ⢸⡇   ⡜     ⡠⠊     ⢀⡠⠔",
+  "⠈⠑⠢⢄⡀   ⠑⢄    ⢣  ⢸⡇  ⡜    ⡠⠊   ⢀⡠⠔⠊⠁",
+  "⠈⠑⠢⢄⡀ ⠑⢄          ⡠⠊ ⢀⡠⠔⠊⠁",
+  "⣀⣀⣀⣀⣀⣀⣀⣀⣀⣀⣀⣀⣀⣀⣀     `▄▄'     ⣀⣀⣀⣀⣀⣀⣀⣀⣀⣀⣀⣀⣀⣀⣀",
+  ",▀▀.",
+  "",
+]
+
+// A band of stained glass, whose colors are mirrored about its middle.
+fn frieze(pane: Str, palette: ColorSupport) {
+  reach = width / pane.char_count() / 2
+  var runs = List<Run>()
+  for place in -reach..=reach {
+    hue = Hue.all[place.abs() % Hue.all.size]
+    runs.push(Run { text: pane, style: Style { color: sprites.glass(hue, palette) } })
+  }
+
+  ui.styled_text(runs)
+}
+
+fn ending(state: App, has_sunrise: Bool, palette: ColorSupport) {
+  if has_sunrise {
+    for line in sunrise { ui.label(line, style: panel.heading, align: :center) }
+  }
+
+  frieze("▜████▛", palette)
+  (first_half, second_half) = panel.daylight.cut_text(", ")
+  ui.label("{first_half},", style: panel.cheer, align: :center)
+  ui.label(second_half else panic("the sentence has no comma"), style: panel.cheer, align: :center)
+  frieze("▟████▙", palette)
+  listing(state)
+  if has_sunrise { ui.label("") }
+  ui.label("Press any key to go back.", align: :center)
+}
+
+pub fn show(state: App, columns: Size, rows: Size, palette: ColorSupport) {
+  tall = height + sunrise.size + 1
+  has_sunrise = state.has_every_mark() and rows >= tall
+  spare_rows = rows - if has_sunrise { tall } else { height }
+  ui.column(padding: (max(columns - width, 0) / 2, max(spare_rows, 0) / 2), () => {
+    if state.has_every_mark() { ending(state, has_sunrise, palette) } else { tally(state) }
   })
 }

@@ -1,4 +1,3 @@
-import colors { ColorSupport }
 import extra/tui { Frame }
 import ./sitting { Sitting, solution_keys }
 
@@ -46,4 +45,49 @@ test "a very long escape fits in the smallest window" {
   sitting.session.resize((54, 13))
   page = words_of(sitting.press(solution_keys(1) + "m"))
   expect page.contains("First Light 10017/17 8 · Logjam -/43") and not page.contains("…")
+}
+
+// Escapes from every chamber but the first, which is left open.
+fn all_but_first(palette: ColorSupport = :true_color) -> Sitting {
+  var sitting = Sitting.new(chambers.all.size, palette)
+  for number in reverse 2..=chambers.all.size {
+    expect not words_of(sitting.press(solution_keys(number))).contains("best/par")
+    _ = sitting.press("p")
+  }
+
+  sitting
+}
+
+test "the ending opens by itself on the step that earns the last mark, and never again" {
+  var sitting = all_but_first()
+  expect not words_of(sitting.press("m")).contains("Daylight!")
+
+  ending = words_of(sitting.press("xda" + solution_keys(1)))
+  expect ending.contains("Daylight!") and ending.contains(">1 ◆ First Light 19/17")
+  expect words_of(sitting.press("q")).contains("19 (par 17)") and not sitting.session.has_quit()
+
+  // Nor does a key after the escape open it, or a second escape, or a better mark.
+  for keys in ["s", "uuss", "r" + solution_keys(1)] {
+    expect words_of(sitting.press(keys)).contains("(par 17)")
+  }
+
+  expect words_of(sitting.press("rm")).contains("Daylight!")
+}
+
+test "the ending is whole at each size, in color or not" {
+  var sitting = all_but_first(each(ColorSupport.true_color, :no_color))
+  _ = sitting.press(solution_keys(1))
+  for rows in 13..=27 {
+    for columns in 54..=81 {
+      sitting.session.resize((columns, rows))
+      page = words_of(sitting.render())
+      expect page.contains("Daylight! You drift out of the kaleidoscope, the only one of you.")
+      for at, puzzle in chambers.all {
+        par = puzzle.solution.size
+        expect page.contains("{at + 1} ★ {puzzle.name} {par}/{par}")
+      }
+
+      expect page.count("★") == 14 and page.contains("Press any key") and not page.contains("…")
+    }
+  }
 }

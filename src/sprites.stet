@@ -24,7 +24,7 @@ pub const seam_floor = Color.rgb(38, 35, 70)
 pub const light_floor = Color.rgb(46, 42, 82)
 
 // In 16 colors the floor is blue, so sapphire is bright cyan.
-table glass(hue: Hue, palette: ColorSupport) -> Color {
+pub table glass(hue: Hue, palette: ColorSupport) -> Color {
   :ruby     | _       => :rgb(255, 70, 120)
   :emerald  | _       => :rgb(50, 225, 115)
   :sapphire | :ansi16 => :numbered(14)

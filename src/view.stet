@@ -94,7 +94,7 @@ pub fn show(edit state: App, palette: ColorSupport) {
   ui.column(height: :fill, style: Style { color: sprites.white, background: sprites.night }, () => {
     ui.with_size((columns, rows) => match state.mode {
       :reading_help => help_page(columns, rows, palette)
-      :reading_progress => progress_page.show(state, columns, rows)
+      :reading_progress => progress_page.show(state, columns, rows, palette)
       :playing | :peeking | :watching(_) => stage(edit state, columns, rows, palette)
     })
   })
