@@ -1,8 +1,9 @@
 // A sitting: which chamber is open, and how the player has done. It knows nothing of the screen.
+import bytes { Bytes }
 import ./chamber { Chamber }
 import ./chambers
 import ./geometry { Direction }
-import ./play { Play }
+import ./play { Action, Play }
 import ./scene { Obstruction, Scene }
 
 pub type ChamberNumber = Int where 1 <= it <= chambers.all.size, "there's no such chamber"
@@ -30,7 +31,38 @@ pub fn App.new(number: ChamberNumber) -> App { App { number, play: new_play(numb
 
 pub fn App.chamber(self) -> Chamber { chambers.all[@number - 1] }
 
-// The try at a chamber, if it has been opened in this sitting.
+// What's kept between runs. It has no positions, so those can only come from playing by the rules.
+pub data Progress {
+  open: ChamberNumber,
+  tries: Map<ChamberNumber, List<Action>>,
+  fewest_steps: Map<ChamberNumber, Size>,
+}
+
+pub Progress is Bytes { is_saved = true }
+
+pub fn App.progress(self) -> Progress {
+  var tries = Map<ChamberNumber, List<Action>>()
+  for number, kept in @set_aside { tries[number] = kept.actions }
+  tries[@number] = @play.actions
+  Progress { open: @number, tries, fewest_steps: @fewest_steps }
+}
+
+// The sitting that has made this progress, or none if play couldn't have.
+pub fn App.restored(saved: Progress) -> App? {
+  if saved.fewest_steps.any((number, steps) => steps < chambers.all[number - 1].solution.size) {
+    return none
+  }
+
+  var set_aside = Map<ChamberNumber, Frozen<Play>>()
+  for number, actions in saved.tries {
+    set_aside[number] = Frozen.of(try Play.replayed(chambers.all[number - 1].start(), actions))
+  }
+
+  play = (try set_aside.swap_remove(saved.open)).into_owned()
+  App { number: saved.open, play, fewest_steps: saved.fewest_steps, set_aside }
+}
+
+// The try at a chamber, if it has been opened.
 spec fn App.try_at(self, number: ChamberNumber) -> Play? {
   if number == @number { @play } else { @set_aside.get(number)?.value }
 }

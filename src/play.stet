@@ -5,9 +5,13 @@ import ./scene { Obstruction }
 
 pub data Position { board: Board, steps: Size }
 
+// What takes a try from one position to the next.
+pub type Action = step(Direction) | restart
+
 pub type Play {
   pub readonly now: Position,
   pub readonly past: List<Position> = [],
+  pub readonly actions: List<Action> = [],  // what was done in each past position
   pub readonly outcome: Outcome? = none,  // of the latest step, unless something has happened since
 }
   // A position that has no steps is the one that the try began with, and that's never forgotten.
@@ -60,7 +64,11 @@ pub fn Play.step(edit self, direction: Direction) {
 
   var next = Position { ..@now, steps: @now.steps + 1 }
   outcome = next.board.step(direction)
-  if outcome is :made(_) { @past.push(replace(edit @now, next)) }
+  if outcome is :made(_) {
+    @past.push(replace(edit @now, next))
+    @actions.push(:step(direction))
+  }
+
   @outcome = outcome
 }
 
@@ -73,7 +81,10 @@ pub fn Play.undo(edit self) {
   claim @is_undo_of(old self)
 
   @outcome = none
-  if @past.pop() is some(previous) { @now = previous }
+  if @past.pop() is some(previous) {
+    @now = previous
+    _ = @actions.pop()
+  }
 }
 
 // A restart goes into the history like a move, so a slip of the finger loses nothing.
@@ -90,7 +101,24 @@ pub fn Play.restart(edit self) {
   if @now.steps > 0 {
     start = @past[0]
     @past.push(replace(edit @now, start))
+    @actions.push(:restart)
   }
+}
+
+// The try that has these actions as its history, or none if the rules don't allow one of them.
+pub fn Play.replayed(take start: Board, actions: [Action]) -> Play? {
+  var played = Play.new(start)
+  for done, action in actions {
+    match action {
+      :step(direction) => played.step(direction)
+      :restart => played.restart()
+    }
+
+    if played.actions.size == done { return none }
+  }
+
+  played.forget_outcome()
+  played
 }
 
 // A step either changes nothing, or is taken back exactly by one undo.
