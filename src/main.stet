@@ -23,7 +23,7 @@ fn run_on_screen(edit app: App) -> ui.Ending {
     palette = ScreenIo.palette()
     options = ui.Options { uses_mouse: false, uses_alt: false }
     ui.run(edit app, options, (edit draft, edit provider) => with ui.View = edit provider {
-      view.show(edit draft, palette)
+      view.show(edit draft, is_saving: false, palette: palette)
     })
   })
 

@@ -134,17 +134,28 @@ fn keys(state: App, is_short: Bool) {
   }
 }
 
+pub fn warn_of_not_saving() { ui.label("Not saving", style: warning) }
+
+// The warning takes the blank line below the heading, or the title's line if there's no blank one.
+fn headings(state: App, is_saving: Bool, is_short: Bool) {
+  if is_short and not is_saving {
+    warn_of_not_saving()
+  } else {
+    ui.label("Inside the Kaleidoscope", style: muted)
+  }
+
+  ui.label("{state.number}. {state.chamber().name}", style: heading)
+  if is_short { return }
+  if is_saving { ui.label("") } else { warn_of_not_saving() }
+}
+
 // In a short window there are no blank lines, and keys share lines.
-pub fn show(state: App, rows: Size) {
+pub fn show(state: App, is_saving: Bool, rows: Size) {
   (shown, obstructions) = state.sight()
   is_short = rows < height
   ui.column(width: :fixed(width), gap: if is_short { 0 } else { 1 }, () => {
-    ui.column(height: :fixed(2), () => {
-      ui.label("Inside the Kaleidoscope", style: muted)
-      ui.label("{state.number}. {state.chamber().name}", style: heading)
-    })
-
-    ui.column(height: :fixed(3), () => {
+    ui.column(height: :fixed(if is_short { 5 } else { 6 }), () => {
+      headings(state, is_saving, is_short)
       dial(shown)
       fact("Steps", "{state.steps_shown()} (par {state.chamber().solution.size})")
       fact("Escaped", progress(state))

@@ -10,6 +10,7 @@ pub data Sitting {
   state: App,
   session: ui.Session = ui.Session.new((80, 24)),
   palette: ColorSupport,
+  is_saving: Bool = true,
 }
 
 pub fn Sitting.new(number: Int, palette: ColorSupport = :true_color) -> Sitting {
@@ -18,7 +19,7 @@ pub fn Sitting.new(number: Int, palette: ColorSupport = :true_color) -> Sitting 
 
 pub fn Sitting.render(edit self) -> Frame {
   @session.render((edit provider) => with ui.View = edit provider {
-    view.show(edit @state, @palette)
+    view.show(edit @state, @is_saving, @palette)
   })
 }
 

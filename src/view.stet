@@ -55,14 +55,16 @@ fn resume_at_any_key(edit state: App) {
   })
 }
 
-fn ask_for_room(state: App) {
+fn ask_for_room(state: App, is_saving: Bool) {
+  if not is_saving { panel.warn_of_not_saving() }
   way_out = if state.mode is :playing { "q to quit" } else { "any key to go back" }
   ui.text("This window is too small. Enlarge it, or press {way_out}.")
 }
 
-fn stage(edit state: App, columns: Size, rows: Size, palette: ColorSupport) {
+fn stage(edit state: App, is_saving: Bool, columns: Size, rows: Size, palette: ColorSupport) {
   radius = state.play.now.board.scene.layout.radius
-  scale = picture.scale_for(radius, columns - panel.width - 1, rows) else return ask_for_room(state)
+  scale = picture.scale_for(radius, columns - panel.width - 1, rows)
+    else return ask_for_room(state, is_saving)
 
   // The try can only be changed here, where it's about to be drawn.
   if state.mode is :playing { handle_play(edit state) }
@@ -77,7 +79,7 @@ fn stage(edit state: App, columns: Size, rows: Size, palette: ColorSupport) {
       width: :fixed(picture_width),
       (edit frame) => picture.draw(edit frame, shown, highlights, scale, palette),
     )
-    panel.show(state, rows)
+    panel.show(state, is_saving, rows)
   })
 }
 
@@ -87,7 +89,7 @@ fn help_page(columns: Size, rows: Size, palette: ColorSupport) {
 }
 
 // This runs several times for each key or timer, so the state only changes inside a handler.
-pub fn show(edit state: App, palette: ColorSupport) {
+pub fn show(edit state: App, is_saving: Bool, palette: ColorSupport) {
   if state.mode is :playing { handle_commands(edit state) } else { resume_at_any_key(edit state) }
   if state.is_replay_running() and ui.every("replay", replay_pace) { state.advance_replay() }
 
@@ -95,7 +97,7 @@ pub fn show(edit state: App, palette: ColorSupport) {
     ui.with_size((columns, rows) => match state.mode {
       :reading_help => help_page(columns, rows, palette)
       :reading_progress => progress_page.show(state, columns, rows, palette)
-      :playing | :peeking | :watching(_) => stage(edit state, columns, rows, palette)
+      :playing | :peeking | :watching(_) => stage(edit state, is_saving, columns, rows, palette)
     })
   })
 }

@@ -254,6 +254,30 @@ test "from 54 by 13 up, no words are cut off, and every action is listed" {
   }
 }
 
+test "Not saving shows just when it's so, even in a window that's too small" {
+  var sitting = Sitting.new(each(1, 14))
+  sitting.is_saving = each(true, false)
+  _ = sitting.press(each("", " ", "v"))
+  for columns in [10, 30, 49, 50, 53, 54, 72, 80] {
+    for rows in 2..=27 {
+      sitting.session.resize((columns, rows))
+      expect sitting.render().text().contains("Not saving") != sitting.is_saving
+    }
+  }
+}
+
+test "Not saving hides nothing but the title of a short window" {
+  (number, keys) = each((7, "ssdsa"), (13, "wdsass"), (14, ""))
+  var saving = Sitting.new(number), unsaved = Sitting.new(number)
+  unsaved.is_saving = false
+  size = (each(54, 80), each(13..=27))
+  saving.session.resize(size)
+  unsaved.session.resize(size)
+  replaced = if size.1 < panel.height { "Inside the Kaleidoscope" } else { "" }
+  expect unsaved.press(keys).text().replace("Not saving", replaced).words().list()
+    == saving.press(keys).text().words().list()
+}
+
 test "a window that's too small says so" {
   var sitting = Sitting.new(1)
   sitting.session.resize((40, 10))
