@@ -2,14 +2,17 @@
 import cli
 import io
 import screen_io { ScreenIo }
+import system
 import terminal
 import extra/term_ui as ui
 import ./app { App, ChamberNumber }
+import ./saving { Storage }
 import ./view
 
 // A pushing puzzle in a mirrored world. Help a speck of dust out of a kaleidoscope.
 data Options {
-  chamber: ChamberNumber = 1,  // the chamber to start in
+  chamber: ChamberNumber?,  // the chamber to open, if not the one that you left
+  no_save: Bool,            // play a fresh sitting, which reads and writes nothing
 }
 
 Options is cli.Cli { chamber as "CHAMBER" }
@@ -17,15 +20,28 @@ Options is cli.Cli { chamber as "CHAMBER" }
 // How long the program has to finish after a signal such as SIGTERM.
 const time_to_stop = 5s
 
-// Takes over the terminal, runs the view until it ends, and then puts the terminal back.
-fn run_on_screen(edit app: App) -> ui.Ending {
-  (ending, received) = terminal.full_screen(time_to_stop, screen => with ScreenIo = screen.io() {
-    palette = ScreenIo.palette()
-    options = ui.Options { uses_mouse: false, uses_alt: false }
-    ui.run(edit app, options, (edit draft, edit provider) => with ui.View = edit provider {
-      view.show(edit draft, is_saving: false, palette: palette)
+fn run_view(edit app: App, is_saving: Bool) -> ui.Ending {
+  palette = ScreenIo.palette()
+  options = ui.Options { uses_mouse: false, uses_alt: false }
+  ui.run(edit app, options, (edit draft, edit provider) => with ui.View = edit provider {
+    view.show(edit draft, is_saving, palette)
+  })
+}
+
+// Takes over the terminal, runs the view until it ends, and then puts the terminal back. The last
+// save comes before that, while a further signal or key can't cut it short.
+fn run_on_screen(edit storage: Storage, chamber: ChamberNumber?) -> ui.Ending {
+  var ending = ui.Ending.interrupted, failure: Text? = none
+  (_, received) = terminal.full_screen(time_to_stop, screen => with ScreenIo = screen.io() {
+    failure = storage.keep((edit app, is_saving) => {
+      if chamber is some(number) { app.change_chamber(number - app.number) }
+      ending = run_view(edit app, is_saving)
     })
   })
+
+  if failure is some(reason) {
+    Log.line("kaleidoscope: your progress wasn't saved: {system.unquoted_line(reason)}")
+  }
 
   // If a signal stopped the program, it exits by that signal once main has returned.
   if received is some(signal) { Signals.exit_with_signal(signal) }
@@ -34,8 +50,14 @@ fn run_on_screen(edit app: App) -> ui.Ending {
 
 fn main() -> u8 {
   options = cli.read<Options>("kaleidoscope") catch e { return cli.report(e) }
-  var app = App.new(options.chamber)
-  ending = run_on_screen(edit app) catch e {
+  var storage = Storage.unwanted
+  if not options.no_save {
+    storage = Storage.open() catch e {
+      return io.report(1, "kaleidoscope: {e}. Close it, or play without saving by --no-save.")
+    }
+  }
+
+  ending = run_on_screen(edit storage, options.chamber) catch e {
     return io.report(1, "kaleidoscope: can't use the terminal: {e}")
   }
 

@@ -1,0 +1,217 @@
+// These tests run the real main again and again, on a simulated machine that keeps its disk.
+import extra/term_ui as ui
+import extra/tui { Frame, Pane }
+import server/scenarios { HostProcess, main_host, read_file, read_file_bytes, start_command, wait }
+import ./main
+import ./sitting { Sitting, solution_keys }
+
+with scenarios
+
+const save_path = "/state/kaleidoscope/save"
+
+fn on_machine(story: fn()) {
+  scenarios.run(main.main, autostart: false, settings: ["XDG_STATE_HOME=/state"], story)
+}
+
+fn frame_of(game: HostProcess, size: (Int, Int) = (80, 24)) -> Frame {
+  var pane = Pane.new(size.0, size.1, 0)
+  _ = pane.push(game.terminal_output().bytes)
+  pane.frame(0)
+}
+
+fn words_of(frame: Frame) -> Text { frame.text().words().list().join(" ") }
+
+// Types the keys, and returns the words on the screen a moment later.
+fn press(game: HostProcess, keys: Str) -> Text {
+  game.type_text(keys)
+  wait(10ms)
+  words_of(frame_of(game))
+}
+
+fn launch(arguments: Str = "") -> HostProcess {
+  game = start_command(arguments, has_terminal: true)
+  wait(10ms)
+  game
+}
+
+fn quit(game: HostProcess, keys: Str = "") {
+  game.type_text("{keys}q")
+  expect game.wait_for_exit(5s) == 0
+}
+
+// Whether standard error has just one line, which gives this reason for not saving.
+fn has_complained(game: HostProcess, reason: Str) -> Bool {
+  game.stderr().lines() is [line] and line.contains("wasn't saved") and line.contains(reason)
+}
+
+// What these keys show in one unbroken sitting.
+fn unbroken(number: Int, keys: Str) -> Text {
+  var sitting = Sitting.new(number)
+  words_of(sitting.press(keys))
+}
+
+test "each try comes back with its history, and a number only chooses the open chamber" {
+  on_machine(() => {
+    quit(launch(), "dwwwnas")
+
+    second = launch()
+    expect press(second, "") == unbroken(2, "as") and press(second, "").contains("2 (par 20)")
+    expect press(second, "p") == unbroken(1, "dwww") and press(second, "").contains("░▗▖░")
+    expect press(second, "u") == unbroken(1, "dww")
+    quit(second)
+
+    third = launch("2")
+    expect press(third, "") == unbroken(2, "as")
+    expect press(third, "uuu") == unbroken(2, "")
+    expect press(third, "p") == unbroken(1, "dww")
+    quit(third)
+    expect third.stderr() == ""
+  })
+}
+
+test "Ctrl-C keeps the mirrors and a restart, but no refusal or peek" {
+  on_machine(() => {
+    first = launch("9")
+    expect press(first, "dww").contains("walk into a wall")
+    first.type_text(" \x03")
+    expect first.wait_for_exit(5s) == 130
+
+    second = launch()
+    expect press(second, "") == unbroken(9, "dw") and press(second, "").contains("| [\\]")
+    expect ui.highlighted_text(frame_of(second)).is_blank()
+    quit(second, "r")
+
+    third = launch()
+    expect press(third, "") == unbroken(9, "") and press(third, "").contains("[|] \\")
+    expect press(third, "u") == unbroken(9, "dw")
+  })
+}
+
+test "SIGTERM keeps the best mark, and a solution that was watched earns none" {
+  on_machine(() => {
+    long_way = "dadwwwwwaaaasssssss"
+    quit(launch(), long_way)
+
+    second = launch()
+    expect press(second, "").contains("19 (par 17)") and press(second, "").contains("Out! Enter")
+    page = press(second, "m")
+    expect page.contains(">1 ◆ First Light 19/17") and page.count("·") == 13
+    expect press(second, "r") == unbroken(1, long_way)
+    _ = press(second, "rdwwwwwaaaasssssssr{long_way}nv")
+    wait(10s)
+    expect press(second, "").contains("20 (par 20)")
+    second.signal(:term)
+    expect second.wait_for_exit(5s) == 143
+
+    third = launch()
+    expect press(third, "").contains("0 (par 20)")
+    marks = press(third, "m")
+    expect marks.contains("1 ★ First Light 17/17") and marks.contains(">2 · Narrow Ways -/20")
+  })
+}
+
+test "escapes from every run count toward the ending, which isn't open at the next start" {
+  on_machine(() => {
+    for number in reverse 2..=14 { quit(launch("{number}"), solution_keys(number)) }
+
+    last = launch("1")
+    ending = press(last, solution_keys(1))
+    expect ending.contains("Daylight!") and ending.contains("best/par") and ending.count("★") == 14
+    expect press(last, "q").contains("17 (par 17)")
+    quit(last)
+
+    again = launch()
+    for keys in ["", "uuss"] { expect press(again, keys).contains("17 (par 17)") }
+    expect press(again, "m") == ending
+    again.resize(54, 13)
+    wait(1s)
+    small = words_of(frame_of(again, (54, 13)))
+    expect small.contains("the only one of you.") and small.count("★") == 14
+  })
+}
+
+test "a second game is turned away, unless it doesn't save" {
+  on_machine(() => {
+    first = launch()
+    _ = press(first, "dw")
+
+    second = start_command("", has_terminal: each(true, false))
+    expect second.wait_for_exit(5s) == 1
+    said = second.stderr()
+    expect said.lines().size == 1
+      and said.contains("another game is open")
+      and said.contains("--no-save")
+
+    guest = launch("--no-save")
+    expect press(guest, "").contains("0 (par 17)") and press(guest, "").contains("Not saving")
+    quit(guest, "dwww")
+    quit(first)
+    expect press(launch(), "") == unbroken(1, "dw")
+  })
+}
+
+test "of games that start together, just one gets the folder" {
+  on_machine(() => {
+    games = simulate(only: [], () => {
+      started = [0, 1, 2].map(_ => start_command("", has_terminal: true))
+      wait(1m)
+      started
+    })
+
+    expect games.count(game => game.exit_code() == 1) == 2
+    expect games.count(game => game.exit_code() is none) == 1
+  })
+}
+
+test "--no-save makes no folder, and reads no save" {
+  on_machine(() => {
+    quit(launch("--no-save"), "dw")
+    expect not main_host().edit_disk(disk => disk.is_folder("/state"))
+
+    quit(launch(), "dwww")
+    saved = read_file_bytes(save_path)
+    guest = launch("--no-save 1")
+    expect press(guest, "").contains("0 (par 17)")
+    quit(guest, "d")
+    expect read_file_bytes(save_path) == saved and guest.stderr() == ""
+  })
+}
+
+test "the folder is under HOME if XDG_STATE_HOME is unset or empty" {
+  state = each("OTHER=", "XDG_STATE_HOME=")
+  scenarios.run(main.main, autostart: false, settings: ["HOME=/me", state], () => {
+    quit(launch(), "dw")
+    expect read_file_bytes("/me/.local/state/kaleidoscope/save") is not none
+    expect press(launch(), "") == unbroken(1, "dw")
+  })
+}
+
+test "if the folder can't be opened, the game goes on, and says why at the end" {
+  on_machine(() => {
+    scenarios.write_file("/state", "plain")
+    game = launch("7")
+    game.resize(54, 13)
+    game.type_text("ssdsa")
+    wait(1s)
+    words = words_of(frame_of(game, (54, 13)))
+    for part in ["4 (par", "Not saving", "Nothing moves: glass would", "hit a scratch."] {
+      expect words.contains(part)
+    }
+
+    quit(game)
+    expect has_complained(game, "it isn't a folder") and read_file("/state") == "plain"
+  })
+}
+
+test "a save that can't be read is left alone for the whole run" {
+  on_machine(() => {
+    quit(launch(), "dw")
+    main_host().edit_disk(disk => { disk.denied = [save_path] })
+    game = launch()
+    main_host().edit_disk(disk => { disk.denied = [] })
+    expect press(game, "n").contains("Not saving")
+    quit(game, "as")
+    expect has_complained(game, "denied")
+    expect press(launch(), "") == unbroken(1, "dw")
+  })
+}
