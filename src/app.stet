@@ -21,6 +21,7 @@ pub type App {
   pub readonly play: Play,
   pub readonly mode: Mode = :playing,
   pub readonly fewest_steps: Map<ChamberNumber, Size> = Map(),  // for each chamber that was escaped
+  pub readonly has_damage_notice: Bool = false,
   // The tries at the chambers that were left. They're frozen because each key copies the App.
   set_aside: Map<ChamberNumber, Frozen<Play>> = Map(),
 }
@@ -28,6 +29,15 @@ pub type App {
 fn new_play(number: ChamberNumber) -> Play { Play.new(chambers.all[number - 1].start()) }
 
 pub fn App.new(number: ChamberNumber) -> App { App { number, play: new_play(number) } }
+
+// A fresh start, in place of a damaged save.
+pub fn App.after_damage() -> App { App { ..App.new(1), has_damage_notice: true } }
+
+pub fn App.dismiss_damage_notice(edit self) {
+  claim identical(self, App { ..old self, has_damage_notice: false })
+
+  @has_damage_notice = false
+}
 
 pub fn App.chamber(self) -> Chamber { chambers.all[@number - 1] }
 

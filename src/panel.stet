@@ -58,7 +58,13 @@ fn complaint(move: Move, obstructions: [Obstruction]) -> Run {
   Run { text: refusal(move, obstructions[0].obstacle), style: warning }
 }
 
+pub const damage_notice = Run {
+  text: "Your save was damaged, so this is a fresh start. The old one has been kept.",
+  style: warning,
+}
+
 fn message(state: App, obstructions: [Obstruction]) -> Run {
+  if state.has_damage_notice { return damage_notice }
   match state.mode {
     :playing if state.has_escaped() => Run { text: farewell(state), style: cheer }
     :playing if state.play.outcome is some(:refused(move, _)) => complaint(move, obstructions)

@@ -41,6 +41,13 @@ pub fn SaveFolder.load(self) -> App? {
   })
 }
 
+// Keeps the save under the first name that's free.
+pub fn SaveFolder.set_aside(self) {
+  var number = 1
+  while @folder.exists("damaged-{number}") { number += 1 }
+  @folder.rename_new(save_name, "damaged-{number}")
+}
+
 // Replaces the save in one step, so that a failure or a crash leaves the old one or the new.
 pub fn SaveFolder.save(self, progress: Progress) {
   @folder.save(save_name, save_format.encode(progress))

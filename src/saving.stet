@@ -12,7 +12,8 @@ pub fn Storage.open() -> Storage fails AnotherGame {
   }
 }
 
-// If the save can't be loaded, this gives up the folder, so that nothing can be written over it.
+// A save that can't be loaded is moved out of the way, or else this gives up the folder, so that
+// nothing can be written over it.
 fn Storage.load(edit self) -> App {
   :held(folder) = self else return App.new(1)
   loaded = folder.load() catch e {
@@ -21,8 +22,8 @@ fn Storage.load(edit self) -> App {
   }
 
   if loaded is some(state) { return state }
-  self = :unusable("the save is damaged")
-  App.new(1)
+  folder.set_aside() catch e { self = :unusable("the damaged save can't be moved: {e}") }
+  App.after_damage()
 }
 
 // Lets `play` go on with the saved sitting, and says whether it's being saved. If a failure leaves

@@ -55,10 +55,19 @@ fn resume_at_any_key(edit state: App) {
   })
 }
 
+// The key goes on to do its usual job.
+fn dismiss_at_any_key(edit state: App) {
+  ui.intercept_keys(event => {
+    if event is :key(_, _) { state.dismiss_damage_notice() }
+    false
+  })
+}
+
 fn ask_for_room(state: App, is_saving: Bool) {
   if not is_saving { panel.warn_of_not_saving() }
   way_out = if state.mode is :playing { "q to quit" } else { "any key to go back" }
   ui.text("This window is too small. Enlarge it, or press {way_out}.")
+  if state.has_damage_notice { ui.styled_text([panel.damage_notice]) }
 }
 
 fn stage(edit state: App, is_saving: Bool, columns: Size, rows: Size, palette: ColorSupport) {
@@ -90,6 +99,7 @@ fn help_page(columns: Size, rows: Size, palette: ColorSupport) {
 
 // This runs several times for each key or timer, so the state only changes inside a handler.
 pub fn show(edit state: App, is_saving: Bool, palette: ColorSupport) {
+  if state.has_damage_notice { dismiss_at_any_key(edit state) }
   if state.mode is :playing { handle_commands(edit state) } else { resume_at_any_key(edit state) }
   if state.is_replay_running() and ui.every("replay", replay_pace) { state.advance_replay() }
 

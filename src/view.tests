@@ -278,6 +278,19 @@ test "Not saving hides nothing but the title of a short window" {
     == saving.press(keys).text().words().list()
 }
 
+test "the notice of a damaged save is whole, and stays until any key, which does its usual job" {
+  var sitting = Sitting { state: App.after_damage(), palette: :true_color }
+  for size in [(54, 13), (40, 10), (80, 24)] {
+    sitting.session.resize(size)
+    sitting.session.advance(1m)
+    screen = sitting.render().text()
+    expect screen.contains("save was damaged") and screen.contains("kept.")
+  }
+
+  key = each("d", "a", "x", "n", "m", "\t", "\x01")
+  expect sitting.press(key).text() == screen_after(1, key)
+}
+
 test "a window that's too small says so" {
   var sitting = Sitting.new(1)
   sitting.session.resize((40, 10))
