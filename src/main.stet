@@ -3,9 +3,11 @@ import cli
 import io
 import screen_io { ScreenIo }
 import system
+import tasks
 import terminal
 import extra/term_ui as ui
 import ./app { App, ChamberNumber }
+import ./outbox { Outbox }
 import ./saving { Storage }
 import ./view
 
@@ -20,12 +22,33 @@ Options is cli.Cli { chamber as "CHAMBER" }
 // How long the program has to finish after a signal such as SIGTERM.
 const time_to_stop = 5s
 
-fn run_view(edit app: App, is_saving: Bool) -> ui.Ending {
-  palette = ScreenIo.palette()
-  options = ui.Options { uses_mouse: false, uses_alt: false }
-  ui.run(edit app, options, (edit draft, edit provider) => with ui.View = edit provider {
-    view.show(edit draft, is_saving, palette)
+// Nothing is written while the game is suspended, so Ctrl-Z first waits for the latest change.
+fn save_before_suspending() {
+  ui.intercept_keys(event => {
+    if event is :key(:char('z'), :ctrl) { saving.catch_up() }
+    false
   })
+}
+
+fn run_view(edit app: App, has_folder: Bool) -> ui.Ending {
+  palette = ScreenIo.palette()
+  options = ui.Options { uses_mouse: false, uses_alt: false, redraw_on: outbox.failure_changed }
+  ui.run(edit app, options, (edit draft, edit provider) => with ui.View = edit provider {
+    if has_folder { save_before_suspending() }
+    view.show(edit draft, has_folder and Outbox.last_failure() is none, palette)
+    if has_folder { Outbox.offer(draft.progress()) }
+  })
+}
+
+// Goes on with the saved sitting. Returns how it ended, and any failure that left it unsaved.
+fn run_sitting(edit storage: Storage, chamber: ChamberNumber?) -> (ui.Ending, Text?) {
+  var app = storage.load()
+  with Outbox = outbox.Tray.new(app.progress()) {
+    if chamber is some(number) { app.change_chamber(number - app.number) }
+    has_folder = storage is :held(_)
+    ending = tasks.cancel_when(() => run_view(edit app, has_folder), () => storage.write_changes())
+    (ending, storage.finish(app.progress()))
+  }
 }
 
 // Takes over the terminal, runs the view until it ends, and then puts the terminal back. The last
@@ -33,10 +56,7 @@ fn run_view(edit app: App, is_saving: Bool) -> ui.Ending {
 fn run_on_screen(edit storage: Storage, chamber: ChamberNumber?) -> ui.Ending {
   var ending = ui.Ending.interrupted, failure: Text? = none
   (_, received) = terminal.full_screen(time_to_stop, screen => with ScreenIo = screen.io() {
-    failure = storage.keep((edit app, is_saving) => {
-      if chamber is some(number) { app.change_chamber(number - app.number) }
-      ending = run_view(edit app, is_saving)
-    })
+    (ending, failure) = run_sitting(edit storage, chamber)
   })
 
   if failure is some(reason) {

@@ -1,6 +1,13 @@
 // When progress is loaded and saved, and what happens if it can't be.
-import ./app { App }
+import tasks
+import ./app { App, Progress }
+import ./outbox { Outbox }
 import ./save_folder { AnotherGame, SaveFolder }
+
+// A key that's held down causes a few writes a second, well within the two seconds that may be
+// lost.
+const pause_between_writes = 200ms
+const time_to_catch_up = 2s
 
 pub type Storage = unwanted | unusable(reason: Text) | held(SaveFolder)
 
@@ -14,7 +21,7 @@ pub fn Storage.open() -> Storage fails AnotherGame {
 
 // A save that can't be loaded is moved out of the way, or else this gives up the folder, so that
 // nothing can be written over it.
-fn Storage.load(edit self) -> App {
+pub fn Storage.load(edit self) -> App {
   :held(folder) = self else return App.new(1)
   loaded = folder.load() catch e {
     self = :unusable("{e}")
@@ -26,21 +33,41 @@ fn Storage.load(edit self) -> App {
   App.after_damage()
 }
 
-// Lets `play` go on with the saved sitting, and says whether it's being saved. If a failure leaves
-// progress unsaved at the end, this returns the reason.
-pub fn Storage.keep(edit self, play: fn(edit App, Bool)) -> Text? {
-  var state = @load()
-  before = state.progress()
-  play(edit state, self is :held(_))
+fn write_latest(folder: SaveFolder) {
+  folder.save(Outbox.begin_write()) catch e { return Outbox.end_write("{e}") }
+  Outbox.end_write(none)
+}
+
+// Writes each change until it's canceled. It runs beside the view, so keys never wait for the disk.
+pub fn Storage.write_changes(self) {
+  :held(folder) = self else {
+    _ = tasks.sleep(forever)
+    return
+  }
+
+  while outbox.work_changed.wait_until(forever, () => Outbox.is_due()) {
+    write_latest(folder)
+    if tasks.sleep(pause_between_writes) is not :woke { return }
+  }
+}
+
+// Waits for `write_changes` to deal with all that's been offered.
+pub fn catch_up() {
+  _ = outbox.work_changed.wait_until(time_to_catch_up, () => not Outbox.is_busy())
+}
+
+// Writes what's still unsaved at quitting. If a failure leaves it so, this returns the reason.
+pub fn Storage.finish(self, progress: Progress) -> Text? {
   match self {
     :unwanted => none
     :unusable(reason) => reason
     :held(folder) => {
-      if state.progress() != before {
-        as_cleanup(() => folder.save(state.progress())) catch e { return "{e}" }
+      Outbox.offer(progress)
+      if Outbox.is_due() or Outbox.last_failure() is not none {
+        as_cleanup(() => write_latest(folder))
       }
 
-      none
+      Outbox.last_failure()
     }
   }
 }

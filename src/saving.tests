@@ -1,8 +1,11 @@
 // These tests run the real main again and again, on a simulated machine that keeps its disk.
 import extra/term_ui as ui
 import extra/tui { Frame, Pane }
-import server/scenarios { HostProcess, main_host, read_file, read_file_bytes, start_command, wait }
+import server/scenarios {
+  HostProcess, main_host, read_file, read_file_bytes, set_disk_fault, start_command, wait,
+}
 import ./main
+import ./save_format
 import ./sitting { Sitting, solution_keys }
 
 with scenarios
@@ -284,5 +287,100 @@ test "whatever fails, a damaged save isn't lost" {
 
     quit(launch(), "d")
     expect read_file("/state/kaleidoscope/damaged-1") == "junk"
+  })
+}
+
+test "a kill or a power cut keeps all but the last two seconds, and a hangup keeps all" {
+  on_machine(() => {
+    first = launch()
+    first.type_text("dwww")
+    wait(2s)
+    if each(true, false) { first.signal(:kill) } else { scenarios.power_loss() }
+
+    second = launch()
+    expect press(second, "") == unbroken(1, "dwww")
+    _ = press(second, "w")
+    expect press(second, "w").contains("6 (par")
+    if each(true, false) { second.signal(:hup) } else { second.close_input() }
+    expect press(launch(), "") == unbroken(1, "dwwwww")
+  })
+}
+
+test "keys that never pause don't put a write off" {
+  on_machine(() => {
+    game = launch()
+    for _ in 0..150 { _ = press(game, "da") }
+    for _ in 0..20 {
+      _ = press(game, "da")
+      wait(90ms)
+    }
+
+    scenarios.power_loss()
+    expect save_format.decode(saved_bytes()) is some(state) and state.play.now.steps >= 300
+  })
+}
+
+test "keys don't wait for a slow disk, and those pressed during a write are kept" {
+  on_machine(() => {
+    game = launch()
+    set_disk_fault(:slow(1s))
+    for steps, key in ["d", "w", "w"] { expect press(game, key).contains("{steps + 1} (par") }
+    if each(true, false) { game.type_text("q") } else { game.signal(:term) }
+    expect game.wait_for_exit(10s) is not none and game.stderr() == ""
+    set_disk_fault(:ok)
+    expect press(launch(), "") == unbroken(1, "dww")
+  })
+}
+
+test "after a failed write, the last good save stays, and the next change or quitting tries again" {
+  on_machine(() => {
+    game = launch()
+    _ = press(game, "dw")
+    wait(1s)
+    good = saved_bytes()
+    set_disk_fault(each(scenarios.DiskFault.full, :error))
+    _ = press(game, "w")
+    wait(1s)
+    expect press(game, "").contains("Not saving") and saved_bytes() == good
+
+    set_disk_fault(:ok)
+    keys = each("", "w", "u")
+    _ = press(game, keys)
+    wait(1s)
+    expect press(game, "").contains("Not saving") == keys.is_empty()
+    quit(game)
+    expect game.stderr() == "" and press(launch(), "") == unbroken(1, "dww" + keys)
+  })
+}
+
+test "if the disk is still full at the end, one line says so, and the status is as usual" {
+  on_machine(() => {
+    quit(launch(), "dw")
+    game = launch()
+    set_disk_fault(:full)
+    (key, status) = each(("q", 0), ("\x03", 130))
+    game.type_text("w{key}")
+    expect game.wait_for_exit(5s) == status and has_complained(game, "full")
+    expect press(launch(), "") == unbroken(1, "dw")
+  })
+}
+
+test "whatever fails, the save is never spoiled, and a quiet exit has kept everything" {
+  on_machine(() => {
+    quit(launch(), "d")
+    game = simulate(() => {
+      started = launch()
+      started.type_text("w")
+      wait(1s)
+      started.type_text("wq")
+      _ = started.wait_for_exit(1m)
+      started
+    })
+
+    next = launch()
+    wait(1s)
+    shown = press(next, "")
+    expect ["d", "dw", "dww"].any(keys => shown == unbroken(1, keys))
+    if game.exit_code() == 0 and game.stderr() == "" { expect shown == unbroken(1, "dww") }
   })
 }
