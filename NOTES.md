@@ -71,6 +71,8 @@ None.
 - Ending by q, Ctrl-C, SIGTERM or closing the terminal keeps everything. A kill or a power cut loses
   at most the last two seconds.
 - While one game is using the folder, a second says so in one line, and exits with 1.
+- A folder that's removed or moved during a game is made again at the next change. If another save
+  has appeared there by then, that one is left alone, and the write fails.
 - A damaged save is kept under a name of its own, and the game starts afresh. The panel says so until
   the first key, which also does its usual job.
 - If the folder or the save can't be opened at the start, that run saves nothing. A write that fails

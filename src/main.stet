@@ -46,7 +46,11 @@ fn run_sitting(edit storage: Storage, chamber: ChamberNumber?) -> (ui.Ending, Te
   with Outbox = outbox.Tray.new(app.progress()) {
     if chamber is some(number) { app.change_chamber(number - app.number) }
     has_folder = storage is :held(_)
-    ending = tasks.cancel_when(() => run_view(edit app, has_folder), () => storage.write_changes())
+    ending = tasks.cancel_when_with(
+      edit storage,
+      () => run_view(edit app, has_folder),
+      (edit held) => held.write_changes(),
+    )
     (ending, storage.finish(app.progress()))
   }
 }

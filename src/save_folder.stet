@@ -11,7 +11,7 @@ const save_name = "save"
 const wait_for_lock = 500ms
 
 // No other game can use the folder until this is dropped, or the program ends in any way.
-pub type SaveFolder { folder: io.Folder, lock: io.Lock }
+pub type SaveFolder { path: Path, folder: io.Folder, lock: io.Lock }
 
 pub data AnotherGame {}
 
@@ -29,7 +29,7 @@ pub fn location() -> Path {
 pub fn SaveFolder.acquire(path: Path) -> SaveFolder {
   folder = io.Folder.open_or_create(path)
   lock = folder.lock(wait_for_lock) catch io.Error { reason: :busy, .. } { fail AnotherGame {} }
-  SaveFolder { folder, lock }
+  SaveFolder { path, folder, lock }
 }
 
 // The sitting that was saved, a new one if nothing was, or none if the save is damaged.
@@ -48,7 +48,19 @@ pub fn SaveFolder.set_aside(self) {
   @folder.rename_new(save_name, "damaged-{number}")
 }
 
+// Whether the folder is still where the next run will look for it.
+fn SaveFolder.is_in_place(self) -> Bool {
+  io.stat(@path) is some(there) and @folder.stat() is some(held) and there.is_same_file(held)
+}
+
 // Replaces the save in one step, so that a failure or a crash leaves the old one or the new.
-pub fn SaveFolder.save(self, progress: Progress) {
+pub fn SaveFolder.save(edit self, progress: Progress) {
+  if not @is_in_place() {
+    // A save in the folder that has taken this one's place isn't ours to write over.
+    successor = SaveFolder.acquire(@path)
+    if successor.folder.exists(save_name) { fail successor.folder.error(save_name, :exists) }
+    self = successor
+  }
+
   @folder.save(save_name, save_format.encode(progress))
 }

@@ -33,20 +33,20 @@ pub fn Storage.load(edit self) -> App {
   App.after_damage()
 }
 
-fn write_latest(folder: SaveFolder) {
+fn write_latest(edit folder: SaveFolder) {
   folder.save(Outbox.begin_write()) catch e { return Outbox.end_write("{e}") }
   Outbox.end_write(none)
 }
 
 // Writes each change until it's canceled. It runs beside the view, so keys never wait for the disk.
-pub fn Storage.write_changes(self) {
-  :held(folder) = self else {
+pub fn Storage.write_changes(edit self) {
+  :held(folder) = edit self else {
     _ = tasks.sleep(forever)
     return
   }
 
   while outbox.work_changed.wait_until(forever, () => Outbox.is_due()) {
-    write_latest(folder)
+    write_latest(edit folder)
     if tasks.sleep(pause_between_writes) is not :woke { return }
   }
 }
@@ -57,14 +57,14 @@ pub fn catch_up() {
 }
 
 // Writes what's still unsaved at quitting. If a failure leaves it so, this returns the reason.
-pub fn Storage.finish(self, progress: Progress) -> Text? {
-  match self {
+pub fn Storage.finish(edit self, progress: Progress) -> Text? {
+  match edit self {
     :unwanted => none
     :unusable(reason) => reason
     :held(folder) => {
       Outbox.offer(progress)
       if Outbox.is_due() or Outbox.last_failure() is not none {
-        as_cleanup(() => write_latest(folder))
+        as_cleanup(() => write_latest(edit folder))
       }
 
       Outbox.last_failure()

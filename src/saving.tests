@@ -1,4 +1,5 @@
 // These tests run the real main again and again, on a simulated machine that keeps its disk.
+import io
 import extra/term_ui as ui
 import extra/tui { Frame, Pane }
 import server/scenarios {
@@ -382,5 +383,41 @@ test "whatever fails, the save is never spoiled, and a quiet exit has kept every
     shown = press(next, "")
     expect ["d", "dw", "dww"].any(keys => shown == unbroken(1, keys))
     if game.exit_code() == 0 and game.stderr() == "" { expect shown == unbroken(1, "dww") }
+  })
+}
+
+fn remove_folder() {
+  main_host().run_function(() => io.remove_tree("/state") catch e { panic("{e}") })
+}
+
+test "a folder that's removed during the game is made again, and held" {
+  on_machine(() => {
+    game = launch()
+    _ = press(game, "d")
+    remove_folder()
+    _ = press(game, "w")
+    wait(1s)
+    expect scenarios.run_command("", has_terminal: true).exit_code == 1
+    quit(game)
+    expect game.stderr() == "" and press(launch(), "") == unbroken(1, "dw")
+  })
+}
+
+test "a game whose folder was removed doesn't write over the save of a later one" {
+  on_machine(() => {
+    first = launch()
+    remove_folder()
+    second = launch("2")
+    _ = press(second, "as")
+    has_ended = each(true, false)
+    if has_ended { quit(second) }
+
+    _ = press(first, "d")
+    wait(1s)
+    expect press(first, "").contains("Not saving")
+    quit(first)
+    expect has_complained(first, if has_ended { "exists" } else { "another game" })
+    if not has_ended { quit(second) }
+    expect press(launch(), "") == unbroken(2, "as")
   })
 }
