@@ -1,5 +1,6 @@
 // A sitting: which chamber is open, and how the player has done. It knows nothing of the screen.
 import bytes { Bytes }
+import ./board { Board }
 import ./chamber { Chamber }
 import ./chambers
 import ./geometry { Direction }
@@ -25,8 +26,13 @@ pub type App {
   // The tries at the chambers that were left. They're frozen because each key copies the App.
   set_aside: Map<ChamberNumber, Frozen<Play>> = Map(),
 }
+  // Each try began at its own chamber's start.
+  claim identical(@play.start().board, start_of(@number)) and not @set_aside.has(@number)
+  claim every number, kept in @set_aside { identical(kept.start().board, start_of(number)) }
 
-fn new_play(number: ChamberNumber) -> Play { Play.new(chambers.all[number - 1].start()) }
+fn start_of(number: ChamberNumber) -> Board { chambers.all[number - 1].start() }
+
+fn new_play(number: ChamberNumber) -> Play { Play.new(start_of(number)) }
 
 pub fn App.new(number: ChamberNumber) -> App { App { number, play: new_play(number) } }
 
@@ -50,7 +56,19 @@ pub data Progress {
 
 pub Progress is Bytes { is_saved = true }
 
+spec fn Progress.is_of(self, state: App) -> Bool {
+  @open == state.number
+    and identical(@fewest_steps, state.fewest_steps)
+    and every number: ChamberNumber { @tries.get(number) == state.try_at(number)?.actions }
+}
+
+spec fn beats_no_par(fewest_steps: Map<ChamberNumber, Size>) -> Bool {
+  every number, steps in fewest_steps { steps >= chambers.all[number - 1].solution.size }
+}
+
 pub fn App.progress(self) -> Progress {
+  claim result.is_of(self)
+
   var tries = Map<ChamberNumber, List<Action>>()
   for number, kept in @set_aside { tries[number] = kept.actions }
   tries[@number] = @play.actions
@@ -59,13 +77,49 @@ pub fn App.progress(self) -> Progress {
 
 // The sitting that has made this progress, or none if play couldn't have.
 pub fn App.restored(saved: Progress) -> App? {
+  claim if result is some(state) {
+    saved.is_of(state)
+      and beats_no_par(state.fewest_steps)
+      and state.mode is :playing
+      and state.play.outcome is none
+  }
+
+  // A sitting's own progress is never refused, and gives back each try as it stood.
+  claim every original: App {
+    if saved.is_of(original) and beats_no_par(original.fewest_steps) {
+      result is some(state) and every number: ChamberNumber {
+        if original.try_at(number) is some(was) {
+          state.try_at(number) is some(now) and now.stands_as(was)
+        }
+      }
+    }
+  }
+
   if saved.fewest_steps.any((number, steps) => steps < chambers.all[number - 1].solution.size) {
     return none
   }
 
   var set_aside = Map<ChamberNumber, Frozen<Play>>()
   for number, actions in saved.tries {
-    set_aside[number] = Frozen.of(try Play.replayed(chambers.all[number - 1].start(), actions))
+    invariant every other: ChamberNumber {
+      set_aside.has(other) == (saved.tries.has(other) and not _rest.has(other))
+    }
+
+    invariant every other, kept in set_aside {
+      identical(kept.start().board, start_of(other))
+        and saved.tries.get(other) == kept.actions
+        and kept.outcome is none
+    }
+
+    invariant every other, kept in set_aside {
+      every original: Play {
+        if identical(original.start().board, start_of(other)) and original.actions == kept.actions {
+          kept.stands_as(original)
+        }
+      }
+    }
+
+    set_aside[number] = Frozen.of(try Play.replayed(start_of(number), actions))
   }
 
   play = (try set_aside.swap_remove(saved.open)).into_owned()

@@ -5,6 +5,13 @@ import ./scene { Obstruction }
 
 pub data Position { board: Board, steps: Size }
 
+// What the rules make of a step, and the position after it if it's made.
+fn Position.judge(self, direction: Direction) -> (Outcome, Position) {
+  var next = Position { ..self, steps: @steps + 1 }
+  outcome = next.board.step(direction)
+  (outcome, next)
+}
+
 // What takes a try from one position to the next.
 pub type Action = step(Direction) | restart
 
@@ -20,7 +27,26 @@ pub type Play {
   claim every position in @past {
     if position.steps == 0 { identical(position, @start()) }
   }
+
+  // Each position is what the rules make of the one before it and its action.
+  claim @actions.size == @past.size
+  claim every at, action in @actions { leads_to(@past[at], action, @position(at + 1)) }
+
   claim every method { identical(@start(), (old self).start()) }
+
+spec fn leads_to(before: Position, action: Action, after: Position) -> Bool {
+  match action {
+    :step(direction) => not before.board.has_escaped()
+      and before.judge(direction).0 is :made(_)
+      and identical(after, before.judge(direction).1)
+    :restart => before.steps > 0 and after.steps == 0
+  }
+}
+
+// The position after this many of the actions.
+spec fn Play.position(self, done: Int) -> Position {
+  if 0 <= done < @past.size { @past[done] } else { @now }
+}
 
 pub spec fn Play.start(self) -> Position {
   if @past.is_empty() { @now } else { @past[0] }
@@ -32,7 +58,7 @@ pub spec fn Play.follows(self, before: Play) -> Bool {
 }
 
 pub spec fn Play.stands_as(self, before: Play) -> Bool {
-  identical(@now, before.now) and identical(@past, before.past)
+  identical(@now, before.now) and identical(@past, before.past) and @actions == before.actions
 }
 
 pub fn Play.new(take start: Board) -> Play {
@@ -62,8 +88,7 @@ pub fn Play.step(edit self, direction: Direction) {
 
   if @now.board.has_escaped() { return }
 
-  var next = Position { ..@now, steps: @now.steps + 1 }
-  outcome = next.board.step(direction)
+  (outcome, next) = @now.judge(direction)
   if outcome is :made(_) {
     @past.push(replace(edit @now, next))
     @actions.push(:step(direction))
@@ -107,8 +132,27 @@ pub fn Play.restart(edit self) {
 
 // The try that has these actions as its history, or none if the rules don't allow one of them.
 pub fn Play.replayed(take start: Board, actions: [Action]) -> Play? {
+  claim if result is some(found) {
+    identical(found.start().board, old start) and found.actions == actions and found.outcome is none
+  }
+
+  // Any try can be had back from its start and its actions.
+  claim every original: Play {
+    if identical(original.start().board, old start) and original.actions == actions {
+      result is some(found) and found.stands_as(original)
+    }
+  }
+
   var played = Play.new(start)
   for done, action in actions {
+    invariant identical(played.start().board, old start) and played.actions == actions[..done]
+    invariant every original: Play {
+      if identical(original.start().board, old start) and original.actions == actions {
+        identical(played.past, original.past[..done])
+          and identical(played.now, original.position(done))
+      }
+    }
+
     match action {
       :step(direction) => played.step(direction)
       :restart => played.restart()
