@@ -56,14 +56,23 @@ pub data Progress {
 
 pub Progress is Bytes { is_saved = true }
 
-spec fn Progress.is_of(self, state: App) -> Bool {
+pub spec fn Progress.is_of(self, state: App) -> Bool {
   @open == state.number
-    and identical(@fewest_steps, state.fewest_steps)
+    and @fewest_steps == state.fewest_steps
     and every number: ChamberNumber { @tries.get(number) == state.try_at(number)?.actions }
 }
 
-spec fn beats_no_par(fewest_steps: Map<ChamberNumber, Size>) -> Bool {
+pub spec fn beats_no_par(fewest_steps: Map<ChamberNumber, Size>) -> Bool {
   every number, steps in fewest_steps { steps >= chambers.all[number - 1].solution.size }
+}
+
+// Whether this has the same chamber open as `before`, the same marks, and each of its tries.
+pub spec fn App.carries_on(self, before: App) -> Bool {
+  @number == before.number
+    and @fewest_steps == before.fewest_steps
+    and every number: ChamberNumber {
+      if before.try_at(number) is some(was) { @try_at(number) is some(now) and now.stands_as(was) }
+    }
 }
 
 pub fn App.progress(self) -> Progress {
@@ -87,11 +96,7 @@ pub fn App.restored(saved: Progress) -> App? {
   // A sitting's own progress is never refused, and gives back each try as it stood.
   claim every original: App {
     if saved.is_of(original) and beats_no_par(original.fewest_steps) {
-      result is some(state) and every number: ChamberNumber {
-        if original.try_at(number) is some(was) {
-          state.try_at(number) is some(now) and now.stands_as(was)
-        }
-      }
+      result is some(state) and state.carries_on(original)
     }
   }
 

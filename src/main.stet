@@ -8,6 +8,7 @@ import terminal
 import extra/term_ui as ui
 import ./app { App, ChamberNumber }
 import ./outbox { Outbox }
+import ./save_folder { SaveFolder }
 import ./saving { Storage }
 import ./view
 
@@ -18,6 +19,21 @@ data Options {
 }
 
 Options is cli.Cli { chamber as "CHAMBER" }
+
+// Nothing is written until the save has been loaded, found to be missing or moved out of the way.
+claim before SaveFolder.save(_, _) {
+  SaveFolder.load returned some(_) or SaveFolder.set_aside returned _
+}
+
+// Only a damaged save is moved, and it never replaces another file. Nothing is removed.
+claim before SaveFolder.set_aside(_) { SaveFolder.load returned none }
+
+claim never uses files except [
+  files.read,
+  SaveFolder.acquire,
+  SaveFolder.save,
+  io.Folder.rename_new,
+]
 
 // How long the program has to finish after a signal such as SIGTERM.
 const time_to_stop = 5s
