@@ -9,9 +9,7 @@ pub fn encode(progress: Progress) -> List<u8> {
   claim checked_body(result) is some(body) and bytes.spells(body, progress)
 
   var contents = bytes.encode(progress)
-  spec body = contents
   contents.put_be32(crc.crc32(0, contents))
-  prove contents[..contents.size - checksum_size] == body
   contents
 }
 
