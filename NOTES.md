@@ -1,7 +1,10 @@
 # Notes
 
 ## Open questions about the spec
-None.
+- **Should the panel still say "Daylight!", now that the page is the ending?** It does, as before, in
+  an escaped chamber once every mark is earned.
+- **Should a run that couldn't open its save say why at quitting, even if nothing was played?** It
+  does, since that line is the only place where the reason is given.
 
 ## Rules that must always hold
 1. My push moves the shard and every one of its reflections, or it moves nothing.
@@ -66,16 +69,20 @@ None.
 - In a short window, keys share lines of their list. While the notice that it's too small is showing,
   keys that move, undo or restart do nothing, then or later. The others still work.
 - In the help, the progress page, a peek or a solution, any plain key, even q, only goes back to the game.
-- The tries, the marks and which chamber is open are kept between runs. A refusal, peek, solution or
-  page isn't. A number on the command line only chooses which chamber is open.
+- A refusal, peek, solution or page is gone at the next start. A number on the command line only
+  chooses which chamber is open.
 - Ending by q, Ctrl-C, SIGTERM or closing the terminal keeps everything. A kill or a power cut loses
   at most the last two seconds.
-- While one game is using the folder, a second says so in one line, and exits with 1.
+- While one game is using the folder, a second waits half a second for it to end, and then says so
+  in one line on standard error, and exits with 1.
 - A folder that's removed or moved during a game is made again at the next change. If another save
   has appeared there by then, that one is left alone, and the write fails.
-- A damaged save is kept under a name of its own, and the game starts afresh. The panel says so until
-  the first key, which also does its usual job.
-- If the folder or the save can't be opened at the start, that run saves nothing. A write that fails
-  is tried again at the next change and at quitting.
+- After a damaged save, the game starts afresh. The panel says so until the first key, which also does
+  its usual job. A save with a move that the rules don't allow, or a mark below par, is damaged too.
+- If the folder or the save can't be opened at the start, or a damaged save can't be moved, that run
+  saves nothing. A save that's a link isn't opened. A write that fails is tried again at the next
+  change and at quitting.
 - The panel says "Not saving" under `--no-save` and during a failure. If a failure lasts until
   quitting, one line on standard error says why, and the exit status is the usual one.
+- In a short window, "Not saving" takes the title's line. It and the notice of a damaged save also show
+  in a window that's too small. The help and the progress page have no panel, and show neither.
