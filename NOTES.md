@@ -1,10 +1,11 @@
 # Notes
 
 ## Open questions about the spec
-- **Should the panel still say "Daylight!", now that the page is the ending?** It does, as before, in
-  an escaped chamber once every mark is earned.
-- **Should a run that couldn't open its save say why at quitting, even if nothing was played?** It
-  does, since that line is the only place where the reason is given.
+- **Should playing on from the solution discard the moves that I made before it?** It doesn't, because
+  of rule 7. It counts as a restart and then the solution's steps, so once those are taken back, one
+  more u returns to where I stood.
+- **Should Enter play on while the window is too small to show the solution?** It doesn't, because of
+  rule 8. It goes back to my own try, like any other key.
 
 ## Rules that must always hold
 1. My push moves the shard and every one of its reflections, or it moves nothing.
@@ -23,6 +24,9 @@
 11. Whatever the save holds, the game starts, and never with a position that play couldn't reach or a
     mark below par.
 12. The game never overwrites or removes a save that it couldn't load.
+13. Playing on gives me exactly the position and the steps that the solution had reached.
+14. Neither watching the solution nor playing on from it earns or changes a mark. Only my own step onto
+    the exit does.
 
 ## Other rules that a player would notice
 - When the mirrors change, each true piece stays where it is, and its reflections are recast. That
@@ -58,17 +62,24 @@
   escaped is still escaped. The first chamber follows the last.
 - Par is the length of the stored solution. An escape in par is marked ★, and any other ◆. A chamber
   keeps its best mark through an undo, a restart or a visit to another.
-- Watching a solution earns no mark, and keeps the player's own try.
+- Watching a solution keeps the player's own try. Until it reaches the exit, Enter plays on from where
+  it has got to, with nothing lit, and in the same chamber even if the player's own try had escaped.
+  The panel lists Enter for just that long.
+- A try that was played on from the solution is an ordinary one. Its steps include the solution's, and
+  so does the count for its mark. Playing on before the solution's first step is just a restart.
 - m opens a page with each chamber's number, name, mark, fewest steps and par, and points out the open
   one. Once every chamber has been escaped, in any runs, that page is the ending. It opens by itself
-  only on the step that earns the last missing mark.
+  only on the step that earns the last missing mark. The panel then says "Daylight!" too, in any
+  escaped chamber.
 - Without color, each kind of standing glass bears its own letter, which its true piece and its
   reflections share. Sunk and lit glass have none. In any color, even 16, no glass has a letter.
   The help explains the letters just when there are some.
 - In 16 colors, sapphire is cyan, so that it stands out from the blue floor as well as the others do.
 - In a short window, keys share lines of their list. While the notice that it's too small is showing,
   keys that move, undo or restart do nothing, then or later. The others still work.
-- In the help, the progress page, a peek or a solution, any plain key, even q, only goes back to the game.
+- In the help, the progress page, a peek or a solution, any plain key, even q, only goes back to the game,
+  apart from an Enter that plays on.
+- In the help's large pictures, a blank line separates the true shard from its reflection.
 - A refusal, peek, solution or page is gone at the next start. A number on the command line only
   chooses which chamber is open.
 - Ending by q, Ctrl-C, SIGTERM or closing the terminal keeps everything. A kill or a power cut loses
@@ -83,6 +94,7 @@
   saves nothing. A save that's a link isn't opened. A write that fails is tried again at the next
   change and at quitting.
 - The panel says "Not saving" under `--no-save` and during a failure. If a failure lasts until
-  quitting, one line on standard error says why, and the exit status is the usual one.
+  quitting, one line on standard error says why, and the exit status is the usual one. A run that
+  couldn't open its save says why even if nothing was played.
 - In a short window, "Not saving" takes the title's line. It and the notice of a damaged save also show
   in a window that's too small. The help and the progress page have no panel, and show neither.
