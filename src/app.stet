@@ -30,6 +30,9 @@ pub type App {
   claim identical(@play.start().board, start_of(@number)) and not @set_aside.has(@number)
   claim every number, kept in @set_aside { identical(kept.start().board, start_of(number)) }
 
+  // The solution that's being watched is the open chamber's.
+  claim if @mode is :watching(replay) { identical(replay.start().board, start_of(@number)) }
+
 fn start_of(number: ChamberNumber) -> Board { chambers.all[number - 1].start() }
 
 fn new_play(number: ChamberNumber) -> Play { Play.new(start_of(number)) }
@@ -216,6 +219,7 @@ pub fn App.change_chamber(edit self, offset: Int) {
   // The marks stay too, but no refusal is left showing.
   claim identical(@fewest_steps, old @fewest_steps) and @play.outcome is none
 
+  @mode = :playing
   @set_aside[@number] = Frozen.of(@play)
   @number = (@number - 1 + offset).floor_mod(chambers.all.size) + 1
   @play = if @set_aside.swap_remove(@number) is some(kept) { kept.value } else { new_play(@number) }
@@ -250,6 +254,23 @@ pub fn App.advance_replay(edit self) {
   solution = @chamber().solution_steps()
   if edit @mode is :watching(replay) and solution.get(replay.now.steps) is some(direction) {
     replay.step(direction)
+  }
+}
+
+// Hands the player the position that a running solution has reached.
+pub fn App.play_on(edit self) {
+  claim if old @mode is :watching(replay) and not replay.now.board.has_escaped() {
+    @play.is_takeover_of(replay, old @play) and @mode is :playing
+  } else {
+    identical(self, old self)
+  }
+
+  // The open chamber, the marks and the other tries stay as they are.
+  claim identical(self, App { ..old self, play: @play, mode: @mode })
+
+  if @is_replay_running() and @mode is :watching(replay) {
+    @play.take_over(replay)
+    @mode = :playing
   }
 }
 

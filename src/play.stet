@@ -130,6 +130,26 @@ pub fn Play.restart(edit self) {
   }
 }
 
+// Whether this try stands where `other` does, and undo would go back through each of its positions,
+// and then through those of `before`.
+pub spec fn Play.is_takeover_of(self, other: Play, before: Play) -> Bool {
+  own = if before.now.steps == 0 { before.past } else { before.past + [before.now] }
+  identical(@now, other.now) and identical(@past, own + other.past) and @outcome is none
+}
+
+// Restarts, and then makes the moves of another try at the same chamber. So the moves that were
+// made before can still be taken back.
+pub fn Play.take_over(edit self, other: Play) {
+  proved require identical(other.start(), @start())
+
+  claim @is_takeover_of(other, old self)
+
+  @restart()
+  @past.extend(other.past)
+  @actions.extend(other.actions)
+  @now = other.now
+}
+
 // The try that has these actions as its history, or none if the rules don't allow one of them.
 pub fn Play.replayed(take start: Board, actions: [Action]) -> Play? {
   claim if result is some(found) {

@@ -73,6 +73,23 @@ test "each try comes back with its history, and a number only chooses the open c
   })
 }
 
+test "a try that was played on from the solution is saved like any other" {
+  own_keys = each("", "ww")
+  on_machine(() => {
+    first = launch()
+    first.type_text("{own_keys}v")
+    wait(1350ms)
+    expect press(first, "").contains("4 (par 17)")
+    quit(first, "\rn")
+
+    second = launch()
+    expect press(second, "") == unbroken(2, "")
+    expect press(second, "p") == unbroken(1, "dwww") and press(second, "").contains("░▗▖░")
+    expect press(second, "u") == unbroken(1, "dww")
+    expect press(second, "uuuu") == unbroken(1, own_keys)
+  })
+}
+
 test "Ctrl-C keeps the mirrors and a restart, but no refusal or peek" {
   on_machine(() => {
     first = launch("9")

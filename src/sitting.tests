@@ -28,6 +28,22 @@ pub fn Sitting.press(edit self, keys: Str) -> Frame {
   @render()
 }
 
+// Presses v, and lets the solution take this many steps.
+pub fn Sitting.watch(edit self, steps: Int) -> Frame {
+  var frame = @press("v")
+  for _ in 0..steps {
+    @session.advance(300ms)
+    frame = @render()
+  }
+
+  frame
+}
+
+pub fn Sitting.play_on_at(edit self, steps: Int) -> Frame {
+  _ = @watch(steps)
+  @press("\r")
+}
+
 pub fn solution_keys(number: Int) -> Text {
   chambers.all[number - 1].solution
     .replace("u", "w")

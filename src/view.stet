@@ -46,10 +46,12 @@ fn handle_commands(edit state: App) {
   if is_typed("q") { ui.quit() }
 }
 
-// Any key goes back to the game, and does nothing else. Keys such as Ctrl-C keep their meaning.
-fn resume_at_any_key(edit state: App) {
+// Any key goes back to the game, and does nothing else, except that Enter plays on from a running
+// solution that can be seen. Keys such as Ctrl-C keep their meaning.
+fn resume_at_any_key(edit state: App, has_room: Bool) {
   ui.intercept_keys(event => {
-    :key(_, :plain) = event else return false
+    :key(key, :plain) = event else return false
+    if key is :enter and has_room { state.play_on() }
     state.resume()
     true
   })
@@ -70,16 +72,19 @@ fn ask_for_room(state: App, is_saving: Bool) {
   if state.has_damage_notice { ui.styled_text([panel.damage_notice]) }
 }
 
-fn stage(edit state: App, is_saving: Bool, columns: Size, rows: Size, palette: ColorSupport) {
-  radius = state.play.now.board.scene.layout.radius
-  scale = picture.scale_for(radius, columns - panel.width - 1, rows)
-    else return ask_for_room(state, is_saving)
+// The scale of the open chamber's picture, or none if the window is too small for it.
+fn scale_in(state: App, columns: Size, rows: Size) -> picture.Scale? {
+  picture.scale_for(state.play.now.board.scene.layout.radius, columns - panel.width - 1, rows)
+}
 
-  // The try can only be changed here, where it's about to be drawn.
+fn stage(edit state: App, is_saving: Bool, columns: Size, rows: Size, palette: ColorSupport) {
+  scale = scale_in(state, columns, rows) else return ask_for_room(state, is_saving)
+
+  // These keys only work here, where the try is about to be drawn.
   if state.mode is :playing { handle_play(edit state) }
 
   (shown, highlights) = state.sight()
-  side = 2 * radius + 1
+  side = 2 * shown.layout.radius + 1
   picture_width = side * scale.columns
   height = max(side * scale.rows, panel.height)
   margins = ((columns - picture_width - panel.width - 1) / 2, max(rows - height, 0) / 2)
@@ -100,14 +105,18 @@ fn help_page(columns: Size, rows: Size, palette: ColorSupport) {
 // This runs several times for each key or timer, so the state only changes inside a handler.
 pub fn show(edit state: App, is_saving: Bool, palette: ColorSupport) {
   if state.has_damage_notice { dismiss_at_any_key(edit state) }
-  if state.mode is :playing { handle_commands(edit state) } else { resume_at_any_key(edit state) }
+  if state.mode is :playing { handle_commands(edit state) }
   if state.is_replay_running() and ui.every("replay", replay_pace) { state.advance_replay() }
 
   ui.column(height: :fill, style: Style { color: sprites.white, background: sprites.night }, () => {
-    ui.with_size((columns, rows) => match state.mode {
-      :reading_help => help_page(columns, rows, palette)
-      :reading_progress => progress_page.show(state, columns, rows, palette)
-      :playing | :peeking | :watching(_) => stage(edit state, is_saving, columns, rows, palette)
+    ui.with_size((columns, rows) => {
+      has_room = scale_in(state, columns, rows) is not none
+      if state.mode is not :playing { resume_at_any_key(edit state, has_room) }
+      match state.mode {
+        :reading_help => help_page(columns, rows, palette)
+        :reading_progress => progress_page.show(state, columns, rows, palette)
+        :playing | :peeking | :watching(_) => stage(edit state, is_saving, columns, rows, palette)
+      }
     })
   })
 }
