@@ -121,6 +121,11 @@ fn key_line(entries: [(Str, Str)]) {
 }
 
 fn keys(state: App, is_short: Bool) {
+  if state.is_replay_running() {
+    fact("Enter", "play on from here")
+    return key_line([("Other keys", "go back")])
+  }
+
   if state.mode is not :playing { return fact("Any key", "back to your game") }
 
   fact("Arrows", "move and push")

@@ -279,6 +279,26 @@ test "keys that arrive together with Enter act on the new try" {
   expect sitting.press("\r\ruuw").text() == screen_after(1, "dww")
 }
 
+test "the panel lists Enter until the solution has finished, with nothing cut off" {
+  var sitting = Sitting.new(14)
+  sitting.is_saving = false
+  sitting.session.resize(each((54, 13), (80, 24)))
+  _ = sitting.press("v")
+  for _ in 0..54 {
+    running = sitting.render().text()
+    for words in ["Not saving", "Enter   play on from here", "Other keys go back"] {
+      expect running.contains(words)
+    }
+
+    expect not running.contains("Any key") and not running.contains("…")
+    sitting.session.advance(replay_pace)
+  }
+
+  finished = sitting.render().text()
+  expect finished.contains("Any key back to your game")
+  expect not finished.contains("Enter") and not finished.contains("Other keys")
+}
+
 test "? shows the whole legend, until a key is pressed" {
   var sitting = Sitting.new(1)
   sitting.session.resize(each((80, 24), (60, 16)))
