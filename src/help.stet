@@ -6,10 +6,12 @@ import ./picture { Scale }
 import ./sprites { Joins, Sprite }
 
 pub const width = 64
-pub const height = 24
+pub const height = 25
+const large_height = 24  // the least that has room for large sprites
 const small_height = 15  // with small sprites, in the narrowest window
 
 const ground = sprites.dark_floor
+const reflection = "A reflection. Push one, and all move or none does."
 
 fn legend(palette: ColorSupport) -> List<(Sprite, Text)> {
   [
@@ -19,10 +21,7 @@ fn legend(palette: ColorSupport) -> List<(Sprite, Text)> {
       sprites.standing_glass(:ruby, true, Joins {}, ground, palette),
       "A true shard. Walk into it to push it.",
     ),
-    (
-      sprites.standing_glass(:ruby, false, Joins {}, ground, palette),
-      "A reflection. Push one, and all move or none does.",
-    ),
+    (sprites.standing_glass(:ruby, false, Joins {}, ground, palette), reflection),
     (sprites.pit, "A pit. You can't cross until glass fills it."),
     (sprites.sunk_glass(:ruby, true, palette), "Sunk glass. A dot marks the true piece."),
     (sprites.scratch(ground), "A scratch. It stops glass, but not you."),
@@ -43,12 +42,18 @@ table footer(palette: ColorSupport) -> Text {
 }
 
 // In a short window the sprites shrink, and then the blank lines go.
-pub fn show(rows: Size, palette: ColorSupport) {
-  scale: Scale = if rows >= height { :large } else { :small }
+pub fn show(columns: Size, rows: Size, palette: ColorSupport) {
+  scale: Scale = if rows >= large_height { :large } else { :small }
   is_spaced = rows >= small_height
+
+  // With no row to spare, a footer that wraps takes the blank line below the title.
+  does_footer_wrap = footer(palette).lines().any(line => line.char_count() > min(columns, width))
+  is_crowded = rows == large_height and does_footer_wrap
   ui.label("Inside the Kaleidoscope", style: Style { color: sprites.brass, bold: true })
-  if is_spaced { ui.label("") }
+  if is_spaced and not is_crowded { ui.label("") }
   for (sprite, meaning) in legend(palette) {
+    // If the large shard and its reflection touched, they would read as one piece.
+    if scale is :large and meaning == reflection { ui.label("") }
     ui.row(gap: 2, () => {
       ui.canvas(width: :fixed(scale.columns), height: :fixed(scale.rows), (edit frame) => {
         picture.put_sprite(edit frame, 0, 0, sprite, scale)

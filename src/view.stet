@@ -99,7 +99,7 @@ fn stage(edit state: App, is_saving: Bool, columns: Size, rows: Size, palette: C
 
 fn help_page(columns: Size, rows: Size, palette: ColorSupport) {
   margins = (max(columns - help.width, 0) / 2, max(rows - help.height, 0) / 2)
-  ui.column(padding: margins, () => help.show(rows, palette))
+  ui.column(padding: margins, () => help.show(columns, rows, palette))
 }
 
 // This runs several times for each key or timer, so the state only changes inside a handler.

@@ -320,6 +320,18 @@ test "the legend has each shape beside its meaning" {
   }
 }
 
+test "in the help's large pictures, a blank line parts the true shard from its reflection" {
+  (palette, rows) = (each(ColorSupport.true_color, :no_color), each(24..=27))
+  for columns in 54..=81 {
+    var sitting = Sitting.new(1, palette)
+    sitting.session.resize((columns, rows))
+    lines = sitting.press("?").text().lines()
+    at = lines.find_where(line => line.contains("A true shard")) else panic("no true shard")
+    expect lines[at + 1].contains("▜██▛") and lines[at + 2].is_blank()
+    expect lines[at + 3].contains("A reflection") and lines[at + 4].contains("▜▙▟▛")
+  }
+}
+
 test "without color, the legend has the lettered glass" {
   var sitting = Sitting.new(1, :no_color)
   sitting.session.resize((54, 13))
