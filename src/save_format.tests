@@ -11,7 +11,7 @@ fn after_keys(number: Int, keys: Str) -> App {
   sitting.state
 }
 
-type Deed = step(Direction) | undo | restart | next | previous | escape
+type Deed = step(Direction) | undo | restart | next | previous | escape | play_on(u8)
 type Deeds = List<Deed> where it.size <= 60
 
 test "every try and mark comes back, with its whole history" (first: ChamberNumber, deeds: Deeds) {
@@ -26,6 +26,11 @@ test "every try and mark comes back, with its whole history" (first: ChamberNumb
       :escape => {
         state.restart()
         for direction in state.chamber().solution_steps() { state.step(direction) }
+      }
+      :play_on(stop) => {
+        state.watch_solution()
+        for _ in 0..(stop % state.chamber().solution.size) { state.advance_replay() }
+        state.play_on()
       }
     }
   }

@@ -257,6 +257,58 @@ test "u and r agree with a plain list of positions" (number: ChamberNumber, acti
   }
 }
 
+// To the history, playing on is a restart and then the solution's first steps.
+fn play_on_in(edit history: History, number: Int, steps: Int) {
+  _ = take_action(edit history, :restart)
+  for direction in chambers.all[number - 1].solution_steps()[..steps] {
+    _ = take_action(edit history, :step(direction))
+  }
+}
+
+fn history_of(game: Sitting) -> History {
+  kept = game.state.play.past + [game.state.play.now]
+  kept.map(position => (position.board.scene, Int(position.steps)))
+}
+
+test "Enter hands over each position of each solution, with nothing lit and no mark" {
+  number = each(1..=chambers.all.size)
+  var watching = Window.usual.open(number), own = new_history(number)
+
+  // This try ends in a refusal.
+  for _ in 0..13 { _ = watching.press(take_action(edit own, :step(:right))) }
+  expect not watching.state.play.obstructions().is_empty()
+
+  _ = watching.press("v")
+  for steps in 0..chambers.all[number - 1].solution.size {
+    var game = copy watching, history = copy own
+    play_on_in(edit history, number, steps)
+    expect_latest(game.press("\r"), history, Set())
+    expect history_of(game) == history and game.state.fewest_steps.is_empty()
+    watching.session.advance(300ms)
+    _ = watching.render()
+  }
+}
+
+data Round { actions: Actions, stop: u8 }
+type Rounds = List<Round> where it.size <= 3
+
+test "playing on, among steps, undos and restarts, agrees with a plain list of positions" (
+  number: ChamberNumber,
+  rounds: Rounds,
+) {
+  var game = Window.usual.open(number), history = new_history(number)
+  for round in rounds {
+    for action in round.actions { game.session.send_keys(take_action(edit history, action)) }
+    _ = game.render()
+    marks = copy game.state.fewest_steps
+
+    steps = round.stop % chambers.all[number - 1].solution.size
+    play_on_in(edit history, number, steps)
+    expect_latest(game.play_on_at(steps), history, Set())
+    expect history_of(game) == history and game.state.fewest_steps == marks
+  }
+}
+
 type WayOut = next | previous | escape_and_enter
 data Visit { actions: Actions, way_out: WayOut }
 type Visits = List<Visit> where it.size <= 8
@@ -296,8 +348,7 @@ test "however chambers are left, each has its own list of positions" (
   for _ in chambers.all {
     at = (at + 1) % chambers.all.size
     _ = game.press("n")
-    kept = game.state.play.past + [game.state.play.now]
-    expect kept.map(position => (position.board.scene, Int(position.steps))) == histories[at]
+    expect history_of(game) == histories[at]
   }
 }
 

@@ -81,10 +81,27 @@ fn play_a_long_try() {
   next.quit()
 }
 
+fn play_on_from_the_solution() {
+  var game = Game.start()
+  game.press("", "9999 (par")
+  game.press("v", "play on from here")
+  game.press("\r", "move and push")
+  game.quit()
+
+  var next = Game.start()
+  next.press("", "(par 27)")
+  if next.screen.frame(0).text().contains("9999 (par") { panic("it didn't play on") }
+
+  // This goes back past all that the solution can have taken, and into the long try.
+  next.press("u".repeat(28), "Steps   99")
+  next.quit()
+}
+
 // Each of these goes on from the save that the one before it left.
 fn main() {
   play_and_quit()
   play_until_killed()
   play_until_the_terminal_closes()
   play_a_long_try()
+  play_on_from_the_solution()
 }
