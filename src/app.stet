@@ -265,6 +265,13 @@ pub fn App.play_on(edit self) {
     identical(self, old self)
   }
 
+  // The player gets what they were looking at, and never an escape, which a key could then record.
+  claim if (old self).is_replay_running() {
+    identical(@sight(), (old self).sight())
+      and @steps_shown() == (old self).steps_shown()
+      and not @has_escaped()
+  }
+
   // The open chamber, the marks and the other tries stay as they are.
   claim identical(self, App { ..old self, play: @play, mode: @mode })
 
