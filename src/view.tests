@@ -480,10 +480,15 @@ test "a key changes the try as usual, unless the notice is showing" (
   for choice in choices {
     // These sizes are on each side of what each chamber needs.
     sitting.session.resize((48 + rng.below(8), 10 + rng.below(5)))
-    is_blind = sitting.render().text().contains("too small") and sitting.state.mode is :playing
+    is_blind = sitting.render().text().contains("too small")
     key = keys[choice % keys.size]
+    match sitting.state.mode {
+      :playing if is_blind and "wasdur".contains(key) => {}
+      :watching(_) if is_blind and key == "\r" => _ = roomy.press("x")  // It only goes back.
+      else => _ = roomy.press(key)
+    }
+
     _ = sitting.press(key)
-    if not (is_blind and "wasdur".contains(key)) { _ = roomy.press(key) }
     expect sitting.state == roomy.state
   }
 }
