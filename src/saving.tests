@@ -438,3 +438,75 @@ test "a game whose folder was removed doesn't write over the save of a later one
     expect press(launch(), "") == unbroken(2, "as")
   })
 }
+
+const escape = "dwwwwwaaaasssssss"
+
+// The save that these keys leave.
+fn save_after(keys: Str) -> List<u8> {
+  var sitting = Sitting.new(1)
+  _ = sitting.press(keys)
+  save_format.encode(sitting.state.progress())
+}
+
+// Types the keys, and returns the words on the screen once there's been time to save.
+fn press_and_wait(game: HostProcess, keys: Str) -> Text {
+  game.type_text(keys)
+  wait(1s)
+  press(game, "")
+}
+
+fn move_into_place(contents: [u8]) {
+  scenarios.write_file("/state/backup", contents)
+  main_host().run_function(() => io.rename("/state/backup", save_path) catch e { panic("{e}") })
+}
+
+test "a save that's copied or moved in during a game is left alone, with a warning" {
+  backup = each(save_after(escape), copy "hello".bytes)
+  on_machine(() => {
+    game = launch()
+    expect press_and_wait(game, "") == unbroken(1, "")
+    if each(true, false) {
+      scenarios.write_file(save_path, backup)
+    } else {
+      move_into_place(backup)
+    }
+
+    words = press_and_wait(game, "w")
+    expect words.contains("1 (par") and words.contains("Not saving")
+    quit(game)
+    expect has_complained(game, "another save") and saved_bytes() == backup
+    if backup != "hello".bytes { expect press(launch(), "") == unbroken(1, escape) }
+  })
+}
+
+test "once another save has been removed, the next change is saved" {
+  on_machine(() => {
+    game = launch()
+    _ = press_and_wait(game, "d")
+    scenarios.write_file(save_path, save_after(escape))
+    words = press_and_wait(game, "w")
+    expect words.contains("2 (par") and words.contains("Not saving")
+
+    scenarios.remove_file(save_path)
+    expect press_and_wait(game, "w") == unbroken(1, "dww")
+    quit(game)
+    expect game.stderr() == "" and press(launch(), "") == unbroken(1, "dww")
+  })
+}
+
+test "quitting tells of another save, but a copy of the one that was loaded is no other" {
+  on_machine(() => {
+    first = launch()
+    _ = press_and_wait(first, each("dw", ""))
+    scenarios.write_file(save_path, save_after(escape))
+    quit(first)
+    expect has_complained(first, "another save")
+
+    second = launch()
+    expect press(second, "") == unbroken(1, escape)
+    scenarios.write_file(save_path, save_after(escape))
+    expect press_and_wait(second, "u") == unbroken(1, escape + "u")
+    quit(second)
+    expect second.stderr() == "" and press(launch(), "") == unbroken(1, escape + "u")
+  })
+}
