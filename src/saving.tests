@@ -510,3 +510,112 @@ test "quitting tells of another save, but a copy of the one that was loaded is n
     expect second.stderr() == "" and press(launch(), "") == unbroken(1, escape + "u")
   })
 }
+
+// With `error_after(1)`, a write fails once its file has become the save.
+table Trouble | fault: scenarios.DiskFault {
+  full        | :full
+  first_sync  | :error
+  second_sync | :error_after(1)
+}
+
+type Deed =
+  | play(Trouble?)
+  | copy_in(List<u8>)
+  | restore(u8)  // one of the saves that this game has loaded or written, perhaps its last
+  | remove_save
+  | remove_folder
+
+type Deeds = List<Deed> where it.size <= 8
+
+// A game, the keys that lead to its try, and each save that it has loaded or written.
+type Story { game: HostProcess, keys: Text, own_saves: List<List<u8>> }
+
+fn Story.begin(has_save: Bool) -> Story {
+  keys = if has_save { "da" } else { "" }
+  own_saves: List<List<u8>> = if has_save { [save_after(keys)] } else { [] }
+  for contents in own_saves { scenarios.write_file(save_path, contents) }
+  game = launch()
+  wait(1s)
+  Story { game, keys, own_saves }
+}
+
+fn Story.other_save(self) -> List<u8>? {
+  found = try read_file_bytes(save_path)
+  if @own_saves.last() == found { none } else { found }
+}
+
+fn Story.play(edit self, trouble: Trouble?) {
+  other = @other_save()
+  if trouble is some(kind) { set_disk_fault(kind.fault, optional: true) }
+  key = if @keys.ends_with("d") { "a" } else { "d" }
+  @keys.add(key)
+  has_warning = press_and_wait(@game, key).contains("Not saving")
+  set_disk_fault(:ok)
+
+  expect has_warning == (other is not none or trouble is not none)
+  if other is not none {
+    expect read_file_bytes(save_path) == other
+  } else if read_file_bytes(save_path) == save_after(@keys) {
+    @own_saves.push(saved_bytes())
+  } else {
+    expect has_warning
+  }
+}
+
+fn Story.act(edit self, deed: Deed) {
+  match deed {
+    :play(trouble) => @play(trouble)
+    :copy_in(contents) => scenarios.write_file(save_path, contents)
+    :restore(choice) => if not @own_saves.is_empty() {
+      scenarios.write_file(save_path, @own_saves[choice % @own_saves.size])
+    }
+    :remove_save => scenarios.remove_file(save_path)
+    :remove_folder => remove_folder()
+  }
+}
+
+test "whatever is done to the save, the game writes over its own alone, and tells of any other" (
+  has_save: Bool,
+  deeds: Deeds,
+) {
+  on_machine(() => {
+    var story = Story.begin(has_save)
+    for deed in deeds { story.act(deed) }
+
+    other = story.other_save()
+    quit(story.game)
+    if other is none {
+      expect story.game.stderr() == ""
+    } else {
+      expect has_complained(story.game, "another save") and read_file_bytes(save_path) == other
+    }
+  })
+}
+
+test "a copy that arrives while the game waits for the disk is left alone" {
+  on_machine(() => {
+    story = Story.begin(each(true, false))
+    set_disk_fault(:slow(1s))
+    _ = press(story.game, "d")
+    wait(250ms + 500ms * each(0..6))
+    scenarios.write_file(save_path, "hello")
+    wait(each(0s, 5s))
+    quit(story.game)
+    expect has_complained(story.game, "another save") and read_file(save_path) == "hello"
+    expect main_host().run_function(() => io.list_names("/state/kaleidoscope") catch _ { [] })
+      == ["save"]
+  })
+}
+
+test "a copy that arrives while a damaged save is being moved isn't moved in its place" {
+  on_machine(() => {
+    scenarios.write_file(save_path, "junk")
+    set_disk_fault(:slow(1s))
+    game = launch()
+    wait(250ms + 500ms * each(0..10))
+    scenarios.write_file(save_path, save_after(escape))
+    wait(10s)
+    quit(game, "d")
+    expect read_file_bytes(save_path) == save_after(escape)
+  })
+}
