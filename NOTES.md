@@ -23,7 +23,8 @@
     try or a mark.
 11. Whatever the save holds, the game starts, and never with a position that play couldn't reach or a
     mark below par.
-12. The game never overwrites or removes a save that it couldn't load.
+12. The game never overwrites or removes a save that it neither loaded nor wrote, however long it has
+    been running.
 13. Playing on gives me exactly the position and the steps that the solution had reached.
 14. Neither watching the solution nor playing on from it earns or changes a mark. Only my own step onto
     the exit does.
@@ -86,8 +87,10 @@
   at most the last two seconds.
 - While one game is using the folder, a second waits half a second for it to end, and then says so
   in one line on standard error, and exits with 1.
-- A folder that's removed or moved during a game is made again at the next change. If another save
-  has appeared there by then, that one is left alone, and the write fails.
+- A folder that's removed or moved during a game is made again at the next change.
+- The game knows its own save by its bytes: those that it last loaded or wrote, even by a write that
+  then failed. Anything else, even an earlier save of its own, is left alone, and the write fails. The
+  game looks at each write and at quitting, and tells of another save then even if nothing was played.
 - After a damaged save, the game starts afresh. The panel says so until the first key, which also does
   its usual job. A save with a move that the rules don't allow, or a mark below par, is damaged too.
 - If the folder or the save can't be opened at the start, or a damaged save can't be moved, that run

@@ -25,7 +25,13 @@ claim before SaveFolder.save(_, _) {
   SaveFolder.load returned some(_) or SaveFolder.set_aside returned _
 }
 
-// Only a damaged save is moved, and it never replaces another file. Nothing is removed.
+// A save is replaced only if it was found to be the game's own after the last wait for the disk.
+claim before io.Folder.rename(_, _, _) inside SaveFolder.save {
+  last SaveFolder.has_own_save returned true
+    and after io.File.sync(_) returned _ { SaveFolder.has_own_save called }
+}
+
+// Only a damaged save is moved, and it never replaces another file.
 claim before SaveFolder.set_aside(_) { SaveFolder.load returned none }
 
 claim never uses files except [
@@ -33,6 +39,7 @@ claim never uses files except [
   SaveFolder.acquire,
   SaveFolder.save,
   io.Folder.rename_new,
+  io.Folder.sync,
 ]
 
 // How long the program has to finish after a signal such as SIGTERM.

@@ -6,17 +6,31 @@ import ./app { App, Progress }
 import ./save_format
 
 const save_name = "save"
+const draft_name = ".save.draft"
 
 // Time for a game that has just been closed to finish its last write.
 const wait_for_lock = 500ms
 
 // No other game can use the folder until this is dropped, or the program ends in any way.
-pub type SaveFolder { path: Path, folder: io.Folder, lock: io.Lock }
+pub type SaveFolder {
+  path: Path,
+  folder: io.Folder,
+  lock: io.Lock,
+  // What this game last loaded or wrote. A rename that fails may still have happened, so after one
+  // this has both versions, until one of them is found.
+  own_saves: List<List<u8>> = [],
+}
 
 pub data AnotherGame {}
 
 pub AnotherGame is Shown {
   fn text(self) -> LogLine { "another game is open" }
+}
+
+data AnotherSave { name: Text }
+
+AnotherSave is Shown {
+  fn text(self) -> LogLine { "another save exists at {@name}, and was left alone" }
 }
 
 pub fn location() -> Path {
@@ -33,19 +47,31 @@ pub fn SaveFolder.acquire(path: Path) -> SaveFolder {
 }
 
 // The sitting that was saved, a new one if nothing was, or none if the save is damaged.
-pub fn SaveFolder.load(self) -> App? {
+pub fn SaveFolder.load(edit self) -> App? {
   // In a task of its own, a save that's too large for memory fails without ending the game.
-  tasks.isolated(() => {
-    contents = @folder.read(save_name) catch io.Error { reason: :missing, .. } { return App.new(1) }
-    save_format.decode(contents)
-  })
+  (state, loaded) = try tasks.isolated(() => read_sitting(@folder))
+  @own_saves = loaded
+  state
+}
+
+// The sitting, and the save that it came from, if there is one.
+fn read_sitting(folder: io.Folder) -> (App, List<List<u8>>)? {
+  contents = folder.read(save_name) catch io.Error { reason: :missing, .. } {
+    return (App.new(1), [])
+  }
+
+  (try save_format.decode(contents), [contents])
 }
 
 // Keeps the save under the first name that's free.
 pub fn SaveFolder.set_aside(self) {
   var number = 1
   while @folder.exists("damaged-{number}") { number += 1 }
-  @folder.rename_new(save_name, "damaged-{number}")
+
+  // The syncs come afterwards, since a copy could take the save's place while they wait.
+  @folder.rename_new(save_name, "damaged-{number}", durable: false)
+  @folder.sync("damaged-{number}")
+  @folder.sync()
 }
 
 // Whether the folder is still where the next run will look for it.
@@ -53,14 +79,75 @@ fn SaveFolder.is_in_place(self) -> Bool {
   io.stat(@path) is some(there) and @folder.stat() is some(held) and there.is_same_file(held)
 }
 
-// Replaces the save in one step, so that a failure or a crash leaves the old one or the new.
-pub fn SaveFolder.save(edit self, progress: Progress) {
-  if not @is_in_place() {
-    // A save in the folder that has taken this one's place isn't ours to write over.
-    successor = SaveFolder.acquire(@path)
-    if successor.folder.exists(save_name) { fail successor.folder.error(save_name, :exists) }
-    self = successor
+// Whether the folder has a save. This fails if it has one that isn't this game's.
+fn SaveFolder.has_own_save(edit self) -> Bool {
+  claim if succeeds and result {
+    last io.Folder.read returned found and (old @own_saves).has(found)
   }
 
-  @folder.save(save_name, save_format.encode(progress))
+  other = AnotherSave { name: @folder.name_of(save_name) }
+  longest = @own_saves.map(own => own.size).max() else 0
+  found = @folder.read(save_name, max_bytes: longest) catch e {
+    if e.reason is :missing { return false }
+    if e.reason is :too_large { fail other }
+    fail e
+  }
+
+  if not @own_saves.has(found) { fail other }
+  @own_saves = [found]
+  true
+}
+
+// Like `has_own_save`, for the place where the next run will look. If the folder has gone from
+// there, this takes the one that's there now, or makes one.
+pub fn SaveFolder.find_save(edit self) -> Bool {
+  if @is_in_place() { return @has_own_save() }
+  var successor = SaveFolder.acquire(@path)
+  successor.own_saves = @own_saves
+  has_save = successor.has_own_save()
+  self = successor
+  has_save
+}
+
+fn SaveFolder.write_draft(self, contents: [u8]) {
+  @folder.remove(draft_name, durable: false)  // A crash may have left one.
+  draft = @folder.create_new(draft_name, replacing: save_name)
+  draft.add(contents)
+  draft.sync()
+  draft.close()
+}
+
+// Nothing waits for the disk between the last look at the save and the rename.
+fn SaveFolder.put_draft_in_place(edit self, take contents: List<u8>) {
+  has_save = @has_own_save()
+  @own_saves.push(contents)
+  if has_save {
+    @folder.rename(draft_name, save_name, durable: false)
+  } else {
+    @folder.rename_new(draft_name, save_name, durable: false)
+  }
+
+  @own_saves = [contents]
+}
+
+// Replaces the save in one step, so that a failure or a crash leaves the old one or the new.
+pub fn SaveFolder.save(edit self, progress: Progress) {
+  claim before io.Folder.remove(_, removed) { removed == draft_name }
+
+  // A rename would replace even a save that's read-only, but opening that fails.
+  if @find_save() {
+    _ = @folder.open_to_write(save_name, create: false, durable: false)
+  }
+
+  contents = save_format.encode(progress)
+  {
+    @write_draft(contents)
+    @put_draft_in_place(contents)
+  } catch e {
+    as_cleanup(() => @folder.remove(draft_name, durable: false)) catch _ {}
+    fail e
+  }
+
+  // This opens the folder afresh, since every sync through a handle fails once one has.
+  io.sync(@path)
 }

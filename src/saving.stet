@@ -22,7 +22,7 @@ pub fn Storage.open() -> Storage fails AnotherGame {
 // A save that can't be loaded is moved out of the way, or else this gives up the folder, so that
 // nothing can be written over it.
 pub fn Storage.load(edit self) -> App {
-  :held(folder) = self else return App.new(1)
+  :held(folder) = edit self else return App.new(1)
   loaded = folder.load() catch e {
     self = :unusable("{e}")
     return App.new(1)
@@ -65,6 +65,8 @@ pub fn Storage.finish(edit self, progress: Progress) -> Text? {
       Outbox.offer(progress)
       if Outbox.is_due() or Outbox.last_failure() is not none {
         as_cleanup(() => write_latest(edit folder))
+      } else {
+        _ = as_cleanup(() => folder.find_save()) catch e { return "{e}" }
       }
 
       Outbox.last_failure()

@@ -1,4 +1,5 @@
 // These tests run the real main again and again, on a simulated machine that keeps its disk.
+import file_details
 import io
 import extra/term_ui as ui
 import extra/tui { Frame, Pane }
@@ -617,5 +618,28 @@ test "a copy that arrives while a damaged save is being moved isn't moved in its
     wait(10s)
     quit(game, "d")
     expect read_file_bytes(save_path) == save_after(escape)
+  })
+}
+
+test "a save that's read-only isn't replaced" {
+  on_machine(() => {
+    story = Story.begin(true)
+    main_host().run_function(() => file_details.chmod("/state/kaleidoscope/save", 0o444) catch e {
+      panic("{e}")
+    })
+
+    quit(story.game, "d")
+    expect has_complained(story.game, "denied") and saved_bytes() == save_after("da")
+  })
+}
+
+test "whatever made a write fail, the game doesn't then take its own save for another's" {
+  on_machine(() => {
+    story = Story.begin(each(true, false))
+    simulate(except: [:crash, :power_loss], () => { _ = press_and_wait(story.game, "d") })
+    wait(1m)
+    expect press_and_wait(story.game, "w") == unbroken(1, "{story.keys}dw")
+    quit(story.game)
+    expect story.game.stderr() == "" and saved_bytes() == save_after("{story.keys}dw")
   })
 }
