@@ -643,3 +643,31 @@ test "whatever made a write fail, the game doesn't then take its own save for an
     expect story.game.stderr() == "" and saved_bytes() == save_after("{story.keys}dw")
   })
 }
+
+table Ending      | status: Int {
+  q               | 0
+  ctrl_c          | 130
+  sigterm         | 143
+  closed_terminal | 129
+}
+
+fn end(game: HostProcess, ending: Ending) {
+  match ending {
+    :q => game.type_text("q")
+    :ctrl_c => game.type_text("\x03")
+    :sigterm => game.signal(:term)
+    :closed_terminal => game.signal(:hup)
+  }
+
+  expect game.wait_for_exit(5s) == ending.status
+}
+
+test "each way of ending brings back a save or a folder that was removed" {
+  on_machine(() => {
+    game = launch()
+    _ = press_and_wait(game, escape)
+    if each(true, false) { scenarios.remove_file(save_path) } else { remove_folder() }
+    end(game, each(Ending.all))
+    expect game.stderr() == "" and press(launch(), "") == unbroken(1, escape)
+  })
+}
