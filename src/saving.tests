@@ -575,18 +575,20 @@ fn Story.act(edit self, deed: Deed) {
   }
 }
 
-test "whatever is done to the save, the game writes over its own alone, and tells of any other" (
+test "whatever is done to the save, an ending keeps everything, or spares and tells of another" (
   has_save: Bool,
   deeds: Deeds,
+  ending: Ending,
 ) {
   on_machine(() => {
     var story = Story.begin(has_save)
     for deed in deeds { story.act(deed) }
 
     other = story.other_save()
-    quit(story.game)
+    end(story.game, ending)
     if other is none {
-      expect story.game.stderr() == ""
+      scenarios.power_loss()
+      expect story.game.stderr() == "" and press_and_wait(launch(), "") == unbroken(1, story.keys)
     } else {
       expect has_complained(story.game, "another save") and read_file_bytes(save_path) == other
     }
