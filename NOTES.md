@@ -87,7 +87,8 @@
   at most the last two seconds.
 - While one game is using the folder, a second waits half a second for it to end, and then says so
   in one line on standard error, and exits with 1.
-- A folder that's removed or moved during a game is made again at the next change.
+- A save or its folder that's removed or moved during a game is made again at the next change, or at
+  any ending but a kill. A run that found no save and changed nothing writes none.
 - The game knows its own save by its bytes: those that it last loaded or wrote, even by a write that
   then failed. Anything else, even an earlier save of its own, is left alone, and the write fails. The
   game looks at each write and at quitting, and tells of another save then even if nothing was played.

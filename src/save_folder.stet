@@ -100,13 +100,18 @@ fn SaveFolder.has_own_save(edit self) -> Bool {
 
 // Like `has_own_save`, for the place where the next run will look. If the folder has gone from
 // there, this takes the one that's there now, or makes one.
-pub fn SaveFolder.find_save(edit self) -> Bool {
+fn SaveFolder.find_save(edit self) -> Bool {
   if @is_in_place() { return @has_own_save() }
   var successor = SaveFolder.acquire(@path)
   successor.own_saves = @own_saves
   has_save = successor.has_own_save()
   self = successor
   has_save
+}
+
+// Whether this game had a save that's gone. This fails if another is there.
+pub fn SaveFolder.has_lost_save(edit self) -> Bool {
+  not @find_save() and not @own_saves.is_empty()
 }
 
 fn SaveFolder.write_draft(self, contents: [u8]) {

@@ -56,19 +56,18 @@ pub fn catch_up() {
   _ = outbox.work_changed.wait_until(time_to_catch_up, () => not Outbox.is_busy())
 }
 
-// Writes what's still unsaved at quitting. If a failure leaves it so, this returns the reason.
+// At quitting, writes what's unsaved or has been removed. Returns the reason if the save that's
+// left isn't this progress.
 pub fn Storage.finish(edit self, progress: Progress) -> Text? {
   match edit self {
     :unwanted => none
     :unusable(reason) => reason
     :held(folder) => {
       Outbox.offer(progress)
-      if Outbox.is_due() or Outbox.last_failure() is not none {
-        as_cleanup(() => write_latest(edit folder))
-      } else {
-        _ = as_cleanup(() => folder.find_save()) catch e { return "{e}" }
-      }
-
+      is_unsaved = Outbox.is_due() or Outbox.last_failure() is not none
+      needs_write =
+        is_unsaved or (as_cleanup(() => folder.has_lost_save()) catch e { return "{e}" })
+      if needs_write { as_cleanup(() => write_latest(edit folder)) }
       Outbox.last_failure()
     }
   }

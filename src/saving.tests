@@ -673,3 +673,13 @@ test "each way of ending brings back a save or a folder that was removed" {
     expect game.stderr() == "" and press(launch(), "") == unbroken(1, escape)
   })
 }
+
+test "with nothing to write, quitting makes no save, and doesn't wait for the disk" {
+  has_save = each(true, false)
+  on_machine(() => {
+    story = Story.begin(has_save)
+    set_disk_fault(:slow(6s), optional: true)
+    quit(story.game)
+    expect story.game.stderr() == "" and (read_file_bytes(save_path) is not none) == has_save
+  })
+}
