@@ -653,7 +653,7 @@ table Ending      | status: Int {
   closed_terminal | 129
 }
 
-fn end(game: HostProcess, ending: Ending) {
+fn end(game: HostProcess, ending: Ending, time_limit: Duration = 5s) {
   match ending {
     :q => game.type_text("q")
     :ctrl_c => game.type_text("\x03")
@@ -661,7 +661,7 @@ fn end(game: HostProcess, ending: Ending) {
     :closed_terminal => game.signal(:hup)
   }
 
-  expect game.wait_for_exit(5s) == ending.status
+  expect game.wait_for_exit(time_limit) == ending.status
 }
 
 test "each way of ending brings back a save or a folder that was removed" {
@@ -681,5 +681,51 @@ test "with nothing to write, quitting makes no save, and doesn't wait for the di
     set_disk_fault(:slow(6s), optional: true)
     quit(story.game)
     expect story.game.stderr() == "" and (read_file_bytes(save_path) is not none) == has_save
+  })
+}
+
+test "on a slow disk, the warning comes and goes without a key" {
+  on_machine(() => {
+    story = Story.begin(false)
+    set_disk_fault(:slow(6s))
+    expect press(story.game, "dwww") == unbroken(1, "dwww")
+    wait(3s)
+    expect press(story.game, "").contains("Not saving")
+    wait(1m)
+    expect press(story.game, "") == unbroken(1, "dwww")
+
+    story.game.signal(:kill)
+    set_disk_fault(:ok)
+    expect press(launch(), "") == unbroken(1, "dwww")
+  })
+}
+
+test "on an ordinary disk, a held key never brings the warning" {
+  on_machine(() => {
+    story = Story.begin(false)
+    set_disk_fault(:slow(each(1ms, 200ms)))
+    for count in 0..150 {
+      story.game.type_text(if count % 2 == 0 { "d" } else { "a" })
+      wait(33ms)
+    }
+
+    wait(5s)
+    expect press(story.game, "").contains("150 (par")
+    expect not story.game.terminal_output().contains("Not saving")
+  })
+}
+
+test "q waits for a slow disk, and a signal waits five seconds and then says what was lost" {
+  ending = each(Ending.all)
+  on_machine(() => {
+    story = Story.begin(false)
+    set_disk_fault(:slow(6s))
+    _ = press(story.game, "dwww")
+    end(story.game, ending, if ending is :q | :ctrl_c { 1m } else { 5100ms })
+    if ending is :q | :ctrl_c {
+      expect story.game.stderr() == "" and saved_bytes() == save_after("dwww")
+    } else {
+      expect has_complained(story.game, "busy")
+    }
   })
 }
