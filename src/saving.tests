@@ -729,3 +729,59 @@ test "q waits for a slow disk, and a signal waits five seconds and then says wha
     }
   })
 }
+
+const tick = 250ms
+
+type SyncTicks = Int where 0 <= it <= 12
+type Pause = Int where 1 <= it <= 12
+type Pauses = List<Pause> where 1 <= it.size <= 5
+
+fn steps_saved() -> Int {
+  if read_file_bytes(save_path) is none { return 0 }
+  (save_format.decode(saved_bytes()) else panic("the save is damaged")).play.now.steps
+}
+
+// The save shows a step one sync before that step is safe. Times may be 100 ms off either way.
+test "the warning shows just while a step that's over two seconds old could be lost" (
+  sync_ticks: SyncTicks,
+  pauses: Pauses,
+) {
+  on_machine(() => {
+    game = Story.begin(false).game
+    set_disk_fault(:slow(tick * sync_ticks + 1ms), optional: true)
+    var made = List<MonotonicTime>(), seen = List<MonotonicTime>(), has_warning = false
+    for pause in pauses {
+      game.type_text(if made.size % 2 == 0 { "d" } else { "a" })
+      made.push(Clock.monotonic())
+      for _ in 0..pause {
+        wait(tick)
+        now = Clock.monotonic()
+        seen.grow_to(steps_saved(), now)
+        has_warning = words_of(frame_of(game)).contains("Not saving")
+        surely_safe = seen.count(at => now - at > tick * sync_ticks + 100ms)
+        if made.count(at => now - at > 2100ms) > seen.size { expect has_warning }
+        if made.count(at => now - at > 1900ms) <= surely_safe { expect not has_warning }
+      }
+    }
+
+    old_steps = made.count(at => Clock.monotonic() - at > 2100ms)
+    scenarios.power_loss()
+    expect has_warning or steps_saved() >= old_steps
+  })
+}
+
+test "however slow the disk, an ending keeps everything or says in one line that it didn't" (
+  sync_ticks: u8,
+  pause: Pause,
+  ending: Ending,
+) {
+  on_machine(() => {
+    game = Story.begin(false).game
+    set_disk_fault(:slow(tick * Int(sync_ticks) + 1ms))
+    _ = press(game, "dwww")
+    wait(tick * pause)
+    end(game, ending, 5m)
+    scenarios.power_loss()
+    expect has_complained(game, "busy") or (game.stderr() == "" and steps_saved() == 4)
+  })
+}
