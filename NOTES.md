@@ -83,8 +83,9 @@
 - In the help's large pictures, a blank line separates the true shard from its reflection.
 - A refusal, peek, solution or page is gone at the next start. A number on the command line only
   chooses which chamber is open.
-- Ending by q, Ctrl-C, SIGTERM or closing the terminal keeps everything. A kill or a power cut loses
-  at most the last two seconds.
+- Ending by q, Ctrl-C, SIGTERM or closing the terminal keeps everything, or one line on standard error
+  says why not. Unless the game says that it isn't saving, a kill or a power cut loses at most the last
+  two seconds.
 - While one game is using the folder, a second waits half a second for it to end, and then says so
   in one line on standard error, and exits with 1.
 - A save or its folder that's removed or moved during a game is made again at the next change, or at
@@ -97,8 +98,9 @@
 - If the folder or the save can't be opened at the start, or a damaged save can't be moved, that run
   saves nothing. A save that's a link isn't opened. A write that fails is tried again at the next
   change and at quitting.
-- The panel says "Not saving" under `--no-save` and during a failure. If a failure lasts until
-  quitting, one line on standard error says why, and the exit status is the usual one. A run that
-  couldn't open its save says why even if nothing was played.
+- The panel says "Not saving" under `--no-save`, during a failure, and while a change that's over two
+  seconds old hasn't been synced. If a failure lasts until quitting, one line on standard error says
+  why, and the exit status is the usual one. A run that couldn't open its save says why even if nothing
+  was played.
 - In a short window, "Not saving" takes the title's line. It and the notice of a damaged save also show
   in a window that's too small. The help and the progress page have no panel, and show neither.

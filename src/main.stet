@@ -42,8 +42,9 @@ claim never uses files except [
   io.Folder.sync,
 ]
 
-// How long the program has to finish after a signal such as SIGTERM.
-const time_to_stop = 5s
+// How long the program has to finish after a signal such as SIGTERM. The extra second is for
+// saying that the disk was too slow.
+const time_to_stop = saving.wait_after_signal + 1s
 
 // Nothing is written while the game is suspended, so Ctrl-Z first waits for the latest change.
 fn save_before_suspending() {
@@ -55,11 +56,15 @@ fn save_before_suspending() {
 
 fn run_view(edit app: App, has_folder: Bool) -> ui.Ending {
   palette = ScreenIo.palette()
-  options = ui.Options { uses_mouse: false, uses_alt: false, redraw_on: outbox.failure_changed }
+  options = ui.Options { uses_mouse: false, uses_alt: false, redraw_on: outbox.write_ended }
   ui.run(edit app, options, (edit draft, edit provider) => with ui.View = edit provider {
     if has_folder { save_before_suspending() }
-    view.show(edit draft, has_folder and Outbox.last_failure() is none, palette)
-    if has_folder { Outbox.offer(draft.progress()) }
+    now = Clock.monotonic()
+    view.show(edit draft, has_folder and saving.is_keeping_up(now), palette)
+    if has_folder { Outbox.offer(draft.progress(), now) }
+
+    // The timer only has the view drawn again, so that the warning needs no key.
+    if saving.time_until_overdue(now) is some(left) and left > 0s { _ = ui.after("overdue", left) }
   })
 }
 

@@ -1,42 +1,42 @@
-// Carries progress from the view to the task that writes it, and news of a failure back.
+// Carries progress from the view to the task that writes it, and news of a failure or a delay back.
 import tasks
 import ./app { Progress }
 
 pub const work_changed = tasks.Notify.new()
-pub const failure_changed = tasks.Notify.new()
+pub const write_ended = tasks.Notify.new()
 
-pub shared port Outbox = Tray { offer, is_due, is_busy, begin_write, end_write, last_failure }
+pub shared port Outbox = Tray { offer, is_due, busy_since, begin_write, end_write, last_failure }
 
 pub type Tray {
   latest: Progress,
-  is_waiting: Bool = false,  // no write of `latest` has begun
-  is_writing: Bool = false,
-  failure: Text? = none,  // why the last write failed, if it did
+  waiting_since: MonotonicTime? = none,  // the oldest change that no write has taken
+  writing_since: MonotonicTime? = none,  // the oldest change in the write that's under way
+  failure: Text? = none,                 // why the last write failed, if it did
 }
 
 pub fn Tray.new(take saved: Progress) -> Tray { Tray { latest: saved } }
 
-fn Tray.offer(edit self, take progress: Progress) {
+fn Tray.offer(edit self, take progress: Progress, now: MonotonicTime) {
   if progress == @latest { return }
   @latest = progress
-  @is_waiting = true
+  @waiting_since = @waiting_since else now
   work_changed.wake_all()
 }
 
-fn Tray.is_due(self) -> Bool { @is_waiting }
+fn Tray.is_due(self) -> Bool { @waiting_since is not none }
 
-fn Tray.is_busy(self) -> Bool { @is_waiting or @is_writing }
+// When the oldest change was made that's waiting or being written.
+fn Tray.busy_since(self) -> MonotonicTime? { @writing_since else @waiting_since }
 
 fn Tray.begin_write(edit self) -> Progress {
-  @is_waiting = false
-  @is_writing = true
+  @writing_since = @waiting_since.take()
   @latest
 }
 
 fn Tray.end_write(edit self, take failure: Text?) {
-  if failure != @failure { failure_changed.wake_all() }
   @failure = failure
-  @is_writing = false
+  @writing_since = none
+  write_ended.wake_all()
   work_changed.wake_all()
 }
 

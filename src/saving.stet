@@ -9,6 +9,12 @@ import ./save_folder { AnotherGame, SaveFolder }
 const pause_between_writes = 200ms
 const time_to_catch_up = 2s
 
+// How old a change may be, and not yet on the disk, before the player is warned.
+const longest_delay = 2s
+
+// How long a signal such as SIGTERM waits for the disk.
+pub const wait_after_signal = 5s
+
 pub type Storage = unwanted | unusable(reason: Text) | held(SaveFolder)
 
 // This fails only if another game is open. After any other trouble, the player can still play.
@@ -53,7 +59,27 @@ pub fn Storage.write_changes(edit self) {
 
 // Waits for `write_changes` to deal with all that's been offered.
 pub fn catch_up() {
-  _ = outbox.work_changed.wait_until(time_to_catch_up, () => not Outbox.is_busy())
+  _ = outbox.work_changed.wait_until(time_to_catch_up, () => Outbox.busy_since() is none)
+}
+
+// How long until the oldest change that isn't on the disk is overdue, if there's such a change.
+pub fn time_until_overdue(now: MonotonicTime) -> Duration? {
+  longest_delay - (now - try Outbox.busy_since())
+}
+
+pub fn is_keeping_up(now: MonotonicTime) -> Bool {
+  Outbox.last_failure() is none and not (time_until_overdue(now) is some(left) and left <= 0s)
+}
+
+// Waits for the disk as long as it takes, unless a signal is stopping the program.
+fn before_exit<R, E>(work: fn() -> R fails E) -> R fails E {
+  if not tasks.is_canceled() { return as_cleanup(work) }
+  tasks.uncanceled(forever, () => tasks.limit_waits(wait_after_signal, work))
+}
+
+fn write_if_needed(edit folder: SaveFolder) {
+  is_unsaved = Outbox.is_due() or Outbox.last_failure() is not none
+  if is_unsaved or folder.has_lost_save() { write_latest(edit folder) }
 }
 
 // At quitting, writes what's unsaved or has been removed. Returns the reason if the save that's
@@ -63,11 +89,8 @@ pub fn Storage.finish(edit self, progress: Progress) -> Text? {
     :unwanted => none
     :unusable(reason) => reason
     :held(folder) => {
-      Outbox.offer(progress)
-      is_unsaved = Outbox.is_due() or Outbox.last_failure() is not none
-      needs_write =
-        is_unsaved or (as_cleanup(() => folder.has_lost_save()) catch e { return "{e}" })
-      if needs_write { as_cleanup(() => write_latest(edit folder)) }
+      Outbox.offer(progress, Clock.monotonic())
+      before_exit(() => write_if_needed(edit folder)) catch e { return "{e}" }
       Outbox.last_failure()
     }
   }
