@@ -91,3 +91,23 @@ test "the ending is whole at each size, in color or not" {
     }
   }
 }
+
+test "a key that's held along the last corridor doesn't close the ending" {
+  var sitting = all_but_first()
+  game = words_of(sitting.press("dwwwwwaaaa" + "\x1b[B".repeat(6)))
+  expect game.contains("16 (par 17)")
+  for keys in ["\x1b[B", "\x1b[B".repeat(13), "aHl\x1b[A"] {
+    page = words_of(sitting.press(keys))
+    expect page.contains("best/par") and page.ends_with("Press Enter to go back.")
+  }
+
+  escaped = sitting.press("\r").text()
+  expect escaped.contains("1. First Light") and escaped.contains("17 (par 17)")
+  expect words_of(sitting.press("ms")).contains("best/par")
+  expect sitting.press("q").text() == escaped and not sitting.session.has_quit()
+}
+
+test "with no marks, a key that moves only closes the page" {
+  var sitting = Sitting.new(1)
+  expect words_of(sitting.press("md")).contains("0 (par 17)")
+}
