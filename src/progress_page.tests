@@ -1,4 +1,4 @@
-import extra/tui { Frame }
+import extra/tui { Frame, Key }
 import ./sitting { Sitting, solution_keys }
 
 // The page's words, with one space between them.
@@ -110,4 +110,50 @@ test "a key that's held along the last corridor doesn't close the ending" {
 test "with no marks, a key that moves only closes the page" {
   var sitting = Sitting.new(1)
   expect words_of(sitting.press("md")).contains("0 (par 17)")
+}
+
+// Which keys move the dust is found by trying them, in a place where it can go each way.
+test "of all plain keys, just those that move the dust leave the ending open" {
+  var ending = all_but_first()
+  _ = ending.press(solution_keys(1) + each("", "\rrm"))
+  size = each((80, 24), (54, 13), (20, 5))
+  var keys: List<Key> = [
+    :up,
+    :down,
+    :left,
+    :right,
+    :enter,
+    :tab,
+    :backspace,
+    :escape,
+    :home,
+    :end,
+    :page_up,
+    :page_down,
+    :insert,
+    :delete,
+    :function(1),
+  ]
+
+  for byte in u8(' ')..=u8('~') { keys.push(:char(Char(byte))) }
+  var moving_keys = 0
+  for key in keys {
+    var game = Sitting.new(1)
+    _ = game.press("dwwwww")
+    moves = after_key(game.state, key, (80, 24)).play.now.steps == 7
+    if moves { moving_keys += 1 }
+
+    var expected = copy ending.state
+    if not moves { expected.resume() }
+    expect after_key(ending.state, key, size) == expected
+  }
+
+  expect moving_keys == 20
+}
+
+fn after_key(state: App, key: Key, size: (Int, Int)) -> App {
+  var sitting = Sitting { state, session: ui.Session.new(size), palette: :true_color }
+  sitting.session.send_event(:key(key, :plain))
+  _ = sitting.render()
+  sitting.state
 }
