@@ -28,6 +28,7 @@
 13. Playing on gives me exactly the position and the steps that the solution had reached.
 14. Neither watching the solution nor playing on from it earns or changes a mark. Only my own step onto
     the exit does.
+15. No key that moves the dust closes the ending.
 
 ## Other rules that a player would notice
 - When the mirrors change, each true piece stays where it is, and its reflections are recast. That
@@ -79,7 +80,8 @@
 - In a short window, keys share lines of their list. While the notice that it's too small is showing,
   keys that move, undo or restart do nothing, then or later. The others still work.
 - In the help, the progress page, a peek or a solution, any plain key, even q, only goes back to the game,
-  apart from an Enter that plays on.
+  apart from an Enter that plays on. On the ending, however it was opened, the arrows, WASD and hjkl do
+  nothing, with or without Caps Lock.
 - In the help's large pictures, a blank line separates the true shard from its reflection.
 - A refusal, peek, solution or page is gone at the next start. A number on the command line only
   chooses which chamber is open.

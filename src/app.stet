@@ -148,6 +148,8 @@ pub fn App.has_escaped(self) -> Bool {
 
 pub fn App.has_every_mark(self) -> Bool { @fewest_steps.size == chambers.all.size }
 
+pub fn App.is_at_ending(self) -> Bool { @mode is :reading_progress and @has_every_mark() }
+
 pub fn App.step(edit self, direction: Direction) {
   // The history is kept, and gains each step that was made.
   claim if not (old self).has_escaped() and @play.outcome is some(:made(_)) {

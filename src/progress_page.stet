@@ -98,7 +98,7 @@ fn ending(state: App, has_sunrise: Bool, palette: ColorSupport) {
   frieze("▟████▙", palette)
   listing(state)
   if has_sunrise { ui.label("") }
-  ui.label("Press any key to go back.", align: :center)
+  ui.label("Press Enter to go back.", align: :center)
 }
 
 pub fn show(state: App, columns: Size, rows: Size, palette: ColorSupport) {

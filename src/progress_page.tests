@@ -87,7 +87,9 @@ test "the ending is whole at each size, in color or not" {
         expect page.contains("{at + 1} ★ {puzzle.name} {par}/{par}")
       }
 
-      expect page.count("★") == 14 and page.contains("Press any key") and not page.contains("…")
+      expect page.count("★") == 14
+        and page.ends_with("Press Enter to go back.")
+        and not page.contains("…")
     }
   }
 }
@@ -105,6 +107,11 @@ test "a key that's held along the last corridor doesn't close the ending" {
   expect escaped.contains("1. First Light") and escaped.contains("17 (par 17)")
   expect words_of(sitting.press("ms")).contains("best/par")
   expect sitting.press("q").text() == escaped and not sitting.session.has_quit()
+}
+
+test "nor do repeats that arrive together with the last step" {
+  var sitting = all_but_first()
+  expect words_of(sitting.press("dwwwwwaaaa" + "\x1b[B".repeat(20))).contains("best/par")
 }
 
 test "with no marks, a key that moves only closes the page" {

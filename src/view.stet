@@ -19,6 +19,13 @@ table keys_for(direction: Direction) -> (Key, Str) {
   :right => (:right, "dl")
 }
 
+fn is_for_moving(key: Key) -> Bool {
+  Direction.all.any(direction => {
+    (arrow, letters) = keys_for(direction)
+    key == arrow or (key is :char(letter) and letters.char_list().has(letter.lower_ascii()))
+  })
+}
+
 // Whether one of these letters is pressed, with or without Caps Lock.
 fn is_typed(letters: Str) -> Bool {
   "{letters}{letters.upper_ascii()}".char_list().any(letter => ui.is_pressed(:char(letter)))
@@ -47,10 +54,14 @@ fn handle_commands(edit state: App) {
 }
 
 // Any key goes back to the game, and does nothing else, except that Enter plays on from a running
-// solution that can be seen. Keys such as Ctrl-C keep their meaning.
+// solution that can be seen, and the ending ignores the keys that move. Keys such as Ctrl-C keep
+// their meaning.
 fn resume_at_any_key(edit state: App, has_room: Bool) {
   ui.intercept_keys(event => {
     :key(key, :plain) = event else return false
+
+    // The step that opens the ending may come from a key that's still held.
+    if state.is_at_ending() and is_for_moving(key) { return true }
     if key is :enter and has_room { state.play_on() }
     state.resume()
     true
