@@ -785,3 +785,35 @@ test "however slow the disk, an ending keeps everything or says in one line that
     expect has_complained(game, "busy") or (game.stderr() == "" and steps_saved() == 4)
   })
 }
+
+fn is_working_folder_empty() -> Bool {
+  main_host().run_function(() => io.list_names(".") catch e { panic("{e}") }).is_empty()
+}
+
+test "a relative XDG_STATE_HOME counts as unset" {
+  state = each("state", "~/state", ".")
+  scenarios.run(
+    main.main,
+    autostart: false,
+    settings: ["HOME=/me", "XDG_STATE_HOME={state}"],
+    () => {
+      quit(launch(), "dwww")
+      expect read_file_bytes("/me/.local/state/kaleidoscope/save") == save_after("dwww")
+      expect press(launch(), "") == unbroken(1, "dwww") and is_working_folder_empty()
+    },
+  )
+}
+
+test "with a relative HOME too, nothing is saved, and the game says so" {
+  scenarios.run(
+    main.main,
+    autostart: false,
+    settings: ["HOME=home", "XDG_STATE_HOME=state"],
+    () => {
+      game = launch()
+      expect press_and_wait(game, "").contains("Not saving")
+      quit(game, "dw")
+      expect has_complained(game, "HOME") and is_working_folder_empty()
+    },
+  )
+}
