@@ -817,3 +817,36 @@ test "with a relative HOME too, nothing is saved, and the game says so" {
     },
   )
 }
+
+test "whatever the variables hold, the save's place doesn't depend on the working folder" {
+  values: List<Text?> = [none, "", "x", "./x", "../x", "~", "~/x", ".", " /x", "$HOME", "/x", "/y/"]
+  (state, home) = (each(values), each(values))
+  variables = [
+    if state is some(value) { "XDG_STATE_HOME={value}" } else { "NO_STATE=" },
+    if home is some(value) { "HOME={value}" } else { "NO_HOME=" },
+  ]
+
+  place: Text? = if state is some(path) and path.starts_with("/") {
+    "{path.trim_suffix("/")}/kaleidoscope/save"
+  } else if home is some(path) and path.starts_with("/") {
+    "{path.trim_suffix("/")}/.local/state/kaleidoscope/save"
+  } else {
+    none
+  }
+
+  scenarios.run(main.main, autostart: false, settings: [variables[0], variables[1]], () => {
+    // These were saved under a relative path, and are neither loaded nor touched.
+    for folder in ["x", "x/.local/state"] {
+      scenarios.write_file("{folder}/kaleidoscope/save", save_after(escape))
+    }
+
+    var expected = main_host().edit_disk(disk => copy disk.files)
+    if place is some(path) { expected[path] = save_after("dw") }
+
+    game = launch()
+    expect press_and_wait(game, "dw").contains("Not saving") == (place is none)
+    quit(game)
+    expect if place is none { has_complained(game, "HOME") } else { game.stderr() == "" }
+    expect main_host().edit_disk(disk => copy disk.files) == expected
+  })
+}
