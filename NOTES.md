@@ -20,7 +20,7 @@
 8. My try never changes while the window is too small to show it.
 9. Changing chambers never loses or changes a try or a mark.
 10. Unless the game says that it isn't saving, quitting and starting again never loses or changes a
-    try or a mark.
+    try or a mark, whichever folder I start from.
 11. Whatever the save holds, the game starts, and never with a position that play couldn't reach or a
     mark below par.
 12. The game never overwrites or removes a save that it neither loaded nor wrote, however long it has
@@ -97,6 +97,7 @@
   game looks at each write and at quitting, and tells of another save then even if nothing was played.
 - After a damaged save, the game starts afresh. The panel says so until the first key, which also does
   its usual job. A save with a move that the rules don't allow, or a mark below par, is damaged too.
+- Whatever an earlier version saved under a relative XDG_STATE_HOME or HOME is neither loaded nor moved.
 - If the folder or the save can't be opened at the start, or a damaged save can't be moved, that run
   saves nothing. A save that's a link isn't opened. A write that fails is tried again at the next
   change and at quitting.

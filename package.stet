@@ -5,3 +5,9 @@ limits src/main.stet
   may edit $XDG_STATE_HOME/kaleidoscope, $HOME/.local/state/kaleidoscope
   only src/save_folder may use files
   may run nothing
+
+// The script looks up its own working folder, since the game ignores a relative path.
+limits test/run.stet
+  may read .
+  only test/run may use files
+  may run $PROGRAM *

@@ -33,10 +33,15 @@ AnotherSave is Shown {
   fn text(self) -> LogLine { "another save exists at {@name}, and was left alone" }
 }
 
+fn if_absolute(take path: Path?) -> Path? {
+  if (try path).display().starts_with("/") { path } else { none }
+}
+
+// A relative path counts as unset, since it would give each working folder a save of its own.
 pub fn location() -> Path {
-  settings.path("XDG_STATE_HOME/kaleidoscope")
-    else settings.path("HOME/.local/state/kaleidoscope")
-    else fail settings.invalid("HOME", "it isn't set")
+  if_absolute(settings.path("XDG_STATE_HOME/kaleidoscope"))
+    else if_absolute(settings.path("HOME/.local/state/kaleidoscope"))
+    else fail settings.invalid("HOME", "it isn't set to a path that begins with /")
 }
 
 // Makes the folder if it's missing.

@@ -786,8 +786,9 @@ test "however slow the disk, an ending keeps everything or says in one line that
   })
 }
 
-fn is_working_folder_empty() -> Bool {
-  main_host().run_function(() => io.list_names(".") catch e { panic("{e}") }).is_empty()
+// A simulated machine starts with just the folder `data` there.
+fn is_working_folder_untouched() -> Bool {
+  main_host().run_function(() => io.list_names(".") catch e { panic("{e}") }) == ["data"]
 }
 
 test "a relative XDG_STATE_HOME counts as unset" {
@@ -799,7 +800,7 @@ test "a relative XDG_STATE_HOME counts as unset" {
     () => {
       quit(launch(), "dwww")
       expect read_file_bytes("/me/.local/state/kaleidoscope/save") == save_after("dwww")
-      expect press(launch(), "") == unbroken(1, "dwww") and is_working_folder_empty()
+      expect press(launch(), "") == unbroken(1, "dwww") and is_working_folder_untouched()
     },
   )
 }
@@ -813,7 +814,7 @@ test "with a relative HOME too, nothing is saved, and the game says so" {
       game = launch()
       expect press_and_wait(game, "").contains("Not saving")
       quit(game, "dw")
-      expect has_complained(game, "HOME") and is_working_folder_empty()
+      expect has_complained(game, "HOME") and is_working_folder_untouched()
     },
   )
 }

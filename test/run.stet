@@ -1,7 +1,9 @@
 // Types into the built program, PROGRAM, on a terminal of its own, and checks what it draws.
 import exec
+import io
 import net
 import settings
+import system
 import tasks
 import extra/tui
 
@@ -10,12 +12,13 @@ type Game { child: exec.Child, terminal: net.ConnId, screen: tui.Pane }
 
 fn Game.start() -> Game {
   program = settings.program("PROGRAM") else panic("PROGRAM isn't set")
+  state = system.any_setting("{io.real_path(".")}/state")  // not the real save
   options = exec.Start {
     input: :terminal,
     output: :terminal,
     rows: 24,
     columns: 80,
-    settings: [exec.EnvVar { name: "XDG_STATE_HOME", value: "state" }],  // not the real save
+    settings: [exec.EnvVar { name: "XDG_STATE_HOME", value: state }],
     input_permit: exec.any_input(),
   }
 
