@@ -39,7 +39,7 @@ claim never uses files except [
   SaveFolder.acquire,
   SaveFolder.save,
   io.Folder.rename_new,
-  io.Folder.sync,
+  io.sync_parent,
 ]
 
 // How long the program has to finish after a signal such as SIGTERM. The extra second is for

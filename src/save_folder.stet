@@ -68,15 +68,17 @@ fn read_sitting(folder: io.Folder) -> (App, List<List<u8>>)? {
   (try save_format.decode(contents), [contents])
 }
 
+// This opens the folder afresh, since every sync through a handle fails once one has.
+fn SaveFolder.sync_names(self) { io.sync_parent("{@path}/save") }
+
 // Keeps the save under the first name that's free.
 pub fn SaveFolder.set_aside(self) {
   var number = 1
   while @folder.exists("damaged-{number}") { number += 1 }
 
-  // The syncs come afterwards, since a copy could take the save's place while they wait.
+  // The sync comes afterwards, since a copy could take the save's place while it waits.
   @folder.rename_new(save_name, "damaged-{number}", durable: false)
-  @folder.sync("damaged-{number}")
-  @folder.sync()
+  @sync_names()
 }
 
 // Whether the folder is still where the next run will look for it.
@@ -122,8 +124,14 @@ pub fn SaveFolder.has_lost_save(edit self) -> Bool {
 fn SaveFolder.write_draft(self, contents: [u8]) {
   @folder.remove(draft_name, durable: false)  // A crash may have left one.
   draft = @folder.create_new(draft_name, replacing: save_name)
-  draft.add(contents)
-  draft.sync()
+  {
+    draft.add(contents)
+    draft.sync()
+  } catch e {
+    draft.close() catch _ {}  // If it were dropped, the runtime would report the failure too.
+    fail e
+  }
+
   draft.close()
 }
 
@@ -158,6 +166,5 @@ pub fn SaveFolder.save(edit self, progress: Progress) {
     fail e
   }
 
-  // This opens the folder afresh, since every sync through a handle fails once one has.
-  io.sync(@path)
+  @sync_names()
 }
