@@ -1,11 +1,7 @@
 # Notes
 
 ## Open questions about the spec
-- **Should playing on from the solution discard the moves that I made before it?** It doesn't, because
-  of rule 7. It counts as a restart and then the solution's steps, so once those are taken back, one
-  more u returns to where I stood.
-- **Should Enter play on while the window is too small to show the solution?** It doesn't, because of
-  rule 8. It goes back to my own try, like any other key.
+None.
 
 ## Rules that must always hold
 1. My push moves the shard and every one of its reflections, or it moves nothing.
@@ -66,7 +62,7 @@
   keeps its best mark through an undo, a restart or a visit to another.
 - Watching a solution keeps the player's own try. Until it reaches the exit, Enter plays on from where
   it has got to, with nothing lit, and in the same chamber even if the player's own try had escaped.
-  The panel lists Enter for just that long.
+  The panel lists Enter for just that long. In a window that's too small, Enter only goes back.
 - A try that was played on from the solution is an ordinary one. Its steps include the solution's, and
   so does the count for its mark. Playing on before the solution's first step is just a restart.
 - m opens a page with each chamber's number, name, mark, fewest steps and par, and points out the open
