@@ -28,6 +28,7 @@ claim before SaveFolder.save(_, _) {
 // A save is replaced only if it was found to be the game's own after the last wait for the disk.
 claim before io.Folder.rename(_, _, _) inside SaveFolder.save {
   last SaveFolder.has_own_save returned true
+    and io.File.sync returned _
     and after io.File.sync(_) returned _ { SaveFolder.has_own_save called }
 }
 

@@ -150,7 +150,21 @@ fn SaveFolder.put_draft_in_place(edit self, take contents: List<u8>) {
 
 // Replaces the save in one step, so that a failure or a crash leaves the old one or the new.
 pub fn SaveFolder.save(edit self, progress: Progress) {
+  // Only the draft is removed, and only a rename can replace the save.
   claim before io.Folder.remove(_, removed) { removed == draft_name }
+  claim never uses files except [
+    files.read,
+    SaveFolder.acquire,
+    io.Folder.open_to_write,
+    io.Folder.remove,
+    io.Folder.create_new,
+    io.File.add,
+    io.File.sync,
+    io.File.close,
+    io.Folder.rename,
+    io.Folder.rename_new,
+    io.sync_parent,
+  ]
 
   // A rename would replace even a save that's read-only, but opening that fails.
   if @find_save() {
