@@ -563,12 +563,19 @@ fn Story.play(edit self, trouble: Trouble?) {
   }
 }
 
+// This makes the folder if it's missing. The game can't sync the names above its own folder, so
+// whoever makes that folder has to.
+fn copy_in(contents: [u8]) {
+  scenarios.write_file(save_path, contents)
+  main_host().run_function(() => io.sync_parent("/state") catch e { panic("{e}") })
+}
+
 fn Story.act(edit self, deed: Deed) {
   match deed {
     :play(trouble) => @play(trouble)
-    :copy_in(contents) => scenarios.write_file(save_path, contents)
+    :copy_in(contents) => copy_in(contents)
     :restore(choice) => if not @own_saves.is_empty() {
-      scenarios.write_file(save_path, @own_saves[choice % @own_saves.size])
+      copy_in(@own_saves[choice % @own_saves.size])
     }
     :remove_save => scenarios.remove_file(save_path)
     :remove_folder => remove_folder()
@@ -592,6 +599,18 @@ test "whatever is done to the save, an ending keeps everything, or spares and te
     } else {
       expect has_complained(story.game, "another save") and read_file_bytes(save_path) == other
     }
+  })
+}
+
+test "a folder that the game failed to make again is durable once it has been saved in" {
+  on_machine(() => {
+    var story = Story.begin(true)
+    story.act(:remove_folder)
+    story.act(:play(:first_sync))
+    if each(true, false) { story.act(:restore(0)) }
+    quit(story.game)
+    scenarios.power_loss()
+    expect saved_bytes() == save_after(story.keys)
   })
 }
 
