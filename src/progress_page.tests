@@ -1,8 +1,5 @@
-import extra/tui { Frame, Key }
-import ./sitting { Sitting, solution_keys }
-
-// The page's words, with one space between them.
-fn words_of(page: Frame) -> Text { page.text().words().list().join(" ") }
+import extra/tui { Key }
+import ./sitting { Sitting, after_keys, solution_keys, words_of }
 
 test "the page has each chamber's number, name, mark, fewest steps and par, at each size" {
   var sitting = Sitting.new(14, each(ColorSupport.true_color, :no_color))
@@ -145,20 +142,18 @@ test "of all plain keys, just those that move the dust leave the ending open" {
   for byte in u8(' ')..=u8('~') { keys.push(:char(Char(byte))) }
   var moving_keys = 0
   for key in keys {
-    var game = Sitting.new(1)
-    _ = game.press("dwwwww")
-    moves = after_key(game.state, key, (80, 24)).play.now.steps == 7
+    moves = state_after_key(after_keys(1, "dwwwww").state, key, (80, 24)).play.now.steps == 7
     if moves { moving_keys += 1 }
 
     var expected = copy ending.state
     if not moves { expected.resume() }
-    expect after_key(ending.state, key, size) == expected
+    expect state_after_key(ending.state, key, size) == expected
   }
 
   expect moving_keys == 20
 }
 
-fn after_key(state: App, key: Key, size: (Int, Int)) -> App {
+fn state_after_key(state: App, key: Key, size: (Int, Int)) -> App {
   var sitting = Sitting { state, session: ui.Session.new(size), palette: :true_color }
   sitting.session.send_event(:key(key, :plain))
   _ = sitting.render()

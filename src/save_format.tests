@@ -3,21 +3,18 @@ import ./chambers
 import ./geometry { Direction }
 import ./model
 import ./play { Action }
-import ./sitting { Sitting, solution_keys }
+import ./sitting { after_keys, solution_keys }
 
-fn after_keys(number: Int, keys: Str) -> App {
-  var sitting = Sitting.new(number)
-  _ = sitting.press(keys)
-  sitting.state
-}
+type Command = step(Direction) | undo | restart | next | previous | escape | play_on(u8)
+type Commands = List<Command> where it.size <= 60
 
-type Deed = step(Direction) | undo | restart | next | previous | escape | play_on(u8)
-type Deeds = List<Deed> where it.size <= 60
-
-test "every try and mark comes back, with its whole history" (first: ChamberNumber, deeds: Deeds) {
+test "every try and mark comes back, with its whole history" (
+  first: ChamberNumber,
+  commands: Commands,
+) {
   var state = App.new(first)
-  for deed in deeds {
-    match deed {
+  for command in commands {
+    match command {
       :step(direction) => state.step(direction)
       :undo => state.undo()
       :restart => state.restart()
@@ -46,7 +43,7 @@ test "every try and mark comes back, with its whole history" (first: ChamberNumb
 }
 
 test "a refusal, peek, solution or page isn't kept" {
-  state = after_keys(9, "dww" + each("", " ", "v", "?", "m"))
+  state = after_keys(9, "dww" + each("", " ", "v", "?", "m")).state
   expect decode(encode(state.progress())) is some(loaded)
     and loaded.mode is :playing
     and loaded.play.outcome is none
@@ -54,7 +51,7 @@ test "a refusal, peek, solution or page isn't kept" {
 }
 
 test "a save that's cut short, is longer or has any byte changed is damaged" {
-  contents = encode(after_keys(1, solution_keys(1) + "rdnas").progress())
+  contents = after_keys(1, solution_keys(1) + "rdnas").save()
   expect decode(contents) is not none and decode(contents + [0]) is none
   for at, byte in contents {
     expect decode(contents[..at]) is none
@@ -77,7 +74,7 @@ test "a good checksum doesn't excuse a mark below par" {
 
 test "a good checksum doesn't excuse a wall, an idle restart or a step after the exit" {
   var progress = App.new(1).progress()
-  escape = after_keys(1, solution_keys(1)).play.actions
+  escape = after_keys(1, solution_keys(1)).state.play.actions
   progress.tries[1] = each([Action.step(:left)], [Action.restart], escape + [Action.step(:up)])
   expect decode(encode(progress)) is none
 }
@@ -118,7 +115,7 @@ test "a forged try loads just when the plain model can play it" (
 }
 
 test "no bytes crash the reader, even under a good checksum" (at: u8, noise: List<u8>) {
-  var contents = bytes.encode(after_keys(1, solution_keys(1) + "nas").progress())
+  var contents = bytes.encode(after_keys(1, solution_keys(1) + "nas").state.progress())
   for offset, byte in noise { contents[(at + offset) % contents.size] = byte }
   contents.put_be32(crc.crc32(0, contents))
   if decode(contents) is some(state) {

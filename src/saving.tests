@@ -8,7 +8,7 @@ import server/scenarios {
 }
 import ./main
 import ./save_format
-import ./sitting { Sitting, solution_keys }
+import ./sitting { after_keys, solution_keys, words_of }
 
 with scenarios
 
@@ -23,8 +23,6 @@ fn frame_of(game: HostProcess, size: (Int, Int) = (80, 24)) -> Frame {
   _ = pane.push(game.terminal_output().bytes)
   pane.frame(0)
 }
-
-fn words_of(frame: Frame) -> Text { frame.text().words().list().join(" ") }
 
 // Types the keys, and returns the words on the screen a moment later.
 fn press(game: HostProcess, keys: Str) -> Text {
@@ -49,26 +47,22 @@ fn has_complained(game: HostProcess, reason: Str) -> Bool {
   game.stderr().lines() is [line] and line.contains("wasn't saved") and line.contains(reason)
 }
 
-// What these keys show in one unbroken sitting.
-fn unbroken(number: Int, keys: Str) -> Text {
-  var sitting = Sitting.new(number)
-  words_of(sitting.press(keys))
-}
-
 test "each try comes back with its history, and a number only chooses the open chamber" {
   on_machine(() => {
     quit(launch(), "dwwwnas")
 
     second = launch()
-    expect press(second, "") == unbroken(2, "as") and press(second, "").contains("2 (par 20)")
-    expect press(second, "p") == unbroken(1, "dwww") and press(second, "").contains("░▗▖░")
-    expect press(second, "u") == unbroken(1, "dww")
+    expect press(second, "") == after_keys(2, "as").words()
+      and press(second, "").contains("2 (par 20)")
+    expect press(second, "p") == after_keys(1, "dwww").words()
+      and press(second, "").contains("░▗▖░")
+    expect press(second, "u") == after_keys(1, "dww").words()
     quit(second)
 
     third = launch("2")
-    expect press(third, "") == unbroken(2, "as")
-    expect press(third, "uuu") == unbroken(2, "")
-    expect press(third, "p") == unbroken(1, "dww")
+    expect press(third, "") == after_keys(2, "as").words()
+    expect press(third, "uuu") == after_keys(2, "").words()
+    expect press(third, "p") == after_keys(1, "dww").words()
     quit(third)
     expect third.stderr() == ""
   })
@@ -84,10 +78,11 @@ test "a try that was played on from the solution is saved like any other" {
     quit(first, "\rn")
 
     second = launch()
-    expect press(second, "") == unbroken(2, "")
-    expect press(second, "p") == unbroken(1, "dwww") and press(second, "").contains("░▗▖░")
-    expect press(second, "u") == unbroken(1, "dww")
-    expect press(second, "uuuu") == unbroken(1, own_keys)
+    expect press(second, "") == after_keys(2, "").words()
+    expect press(second, "p") == after_keys(1, "dwww").words()
+      and press(second, "").contains("░▗▖░")
+    expect press(second, "u") == after_keys(1, "dww").words()
+    expect press(second, "uuuu") == after_keys(1, own_keys).words()
   })
 }
 
@@ -99,13 +94,13 @@ test "Ctrl-C keeps the mirrors and a restart, but no refusal or peek" {
     expect first.wait_for_exit(5s) == 130
 
     second = launch()
-    expect press(second, "") == unbroken(9, "dw") and press(second, "").contains("| [\\]")
+    expect press(second, "") == after_keys(9, "dw").words() and press(second, "").contains("| [\\]")
     expect ui.highlighted_text(frame_of(second)).is_blank()
     quit(second, "r")
 
     third = launch()
-    expect press(third, "") == unbroken(9, "") and press(third, "").contains("[|] \\")
-    expect press(third, "u") == unbroken(9, "dw")
+    expect press(third, "") == after_keys(9, "").words() and press(third, "").contains("[|] \\")
+    expect press(third, "u") == after_keys(9, "dw").words()
   })
 }
 
@@ -118,7 +113,7 @@ test "SIGTERM keeps the best mark, and a solution that was watched earns none" {
     expect press(second, "").contains("19 (par 17)") and press(second, "").contains("Out! Enter")
     page = press(second, "m")
     expect page.contains(">1 ◆ First Light 19/17") and page.count("·") == 13
-    expect press(second, "r") == unbroken(1, long_way)
+    expect press(second, "r") == after_keys(1, long_way).words()
     _ = press(second, "rdwwwwwaaaasssssssr{long_way}nv")
     wait(10s)
     expect press(second, "").contains("20 (par 20)")
@@ -168,7 +163,7 @@ test "a second game is turned away, unless it doesn't save" {
     expect press(guest, "").contains("0 (par 17)") and press(guest, "").contains("Not saving")
     quit(guest, "dwww")
     quit(first)
-    expect press(launch(), "") == unbroken(1, "dw")
+    expect press(launch(), "") == after_keys(1, "dw").words()
   })
 }
 
@@ -204,7 +199,7 @@ test "the folder is under HOME if XDG_STATE_HOME is unset or empty" {
   scenarios.run(main.main, autostart: false, settings: ["HOME=/me", state], () => {
     quit(launch(), "dw")
     expect read_file_bytes("/me/.local/state/kaleidoscope/save") is not none
-    expect press(launch(), "") == unbroken(1, "dw")
+    expect press(launch(), "") == after_keys(1, "dw").words()
   })
 }
 
@@ -234,7 +229,7 @@ test "a save that can't be read is left alone for the whole run" {
     expect press(game, "n").contains("Not saving")
     quit(game, "as")
     expect has_complained(game, "denied")
-    expect press(launch(), "") == unbroken(1, "dw")
+    expect press(launch(), "") == after_keys(1, "dw").words()
   })
 }
 
@@ -253,7 +248,7 @@ test "each damaged save is kept, byte for byte, and the game starts afresh" {
     scenarios.write_file(save_path, cut)
     second = launch()
     expect_fresh_start_after_damage(second)
-    expect press(second, "d") == unbroken(1, "d")
+    expect press(second, "d") == after_keys(1, "d").words()
     quit(second)
 
     var changed = saved_bytes()
@@ -263,7 +258,7 @@ test "each damaged save is kept, byte for byte, and the game starts afresh" {
     expect_fresh_start_after_damage(third)
     quit(third, "dw")
 
-    expect press(launch(), "") == unbroken(1, "dw")
+    expect press(launch(), "") == after_keys(1, "dw").words()
     expect read_file_bytes("/state/kaleidoscope/damaged-1") == cut
     expect read_file_bytes("/state/kaleidoscope/damaged-2") == changed
   })
@@ -317,11 +312,11 @@ test "a kill or a power cut keeps all but the last two seconds, and a hangup kee
     if each(true, false) { first.signal(:kill) } else { scenarios.power_loss() }
 
     second = launch()
-    expect press(second, "") == unbroken(1, "dwww")
+    expect press(second, "") == after_keys(1, "dwww").words()
     _ = press(second, "w")
     expect press(second, "w").contains("6 (par")
     if each(true, false) { second.signal(:hup) } else { second.close_input() }
-    expect press(launch(), "") == unbroken(1, "dwwwww")
+    expect press(launch(), "") == after_keys(1, "dwwwww").words()
   })
 }
 
@@ -347,7 +342,7 @@ test "keys don't wait for a slow disk, and those pressed during a write are kept
     if each(true, false) { game.type_text("q") } else { game.signal(:term) }
     expect game.wait_for_exit(10s) is not none and game.stderr() == ""
     set_disk_fault(:ok)
-    expect press(launch(), "") == unbroken(1, "dww")
+    expect press(launch(), "") == after_keys(1, "dww").words()
   })
 }
 
@@ -368,7 +363,7 @@ test "after a failed write, the last good save stays, and the next change or qui
     wait(1s)
     expect press(game, "").contains("Not saving") == keys.is_empty()
     quit(game)
-    expect game.stderr() == "" and press(launch(), "") == unbroken(1, "dww" + keys)
+    expect game.stderr() == "" and press(launch(), "") == after_keys(1, "dww" + keys).words()
   })
 }
 
@@ -380,7 +375,7 @@ test "if the disk is still full at the end, one line says so, and the status is 
     (key, status) = each(("q", 0), ("\x03", 130))
     game.type_text("w{key}")
     expect game.wait_for_exit(5s) == status and has_complained(game, "full")
-    expect press(launch(), "") == unbroken(1, "dw")
+    expect press(launch(), "") == after_keys(1, "dw").words()
   })
 }
 
@@ -399,8 +394,10 @@ test "whatever fails, the save is never spoiled, and a quiet exit has kept every
     next = launch()
     wait(1s)
     shown = press(next, "")
-    expect ["d", "dw", "dww"].any(keys => shown == unbroken(1, keys))
-    if game.exit_code() == 0 and game.stderr() == "" { expect shown == unbroken(1, "dww") }
+    expect ["d", "dw", "dww"].any(keys => shown == after_keys(1, keys).words())
+    if game.exit_code() == 0 and game.stderr() == "" {
+      expect shown == after_keys(1, "dww").words()
+    }
   })
 }
 
@@ -417,7 +414,7 @@ test "a folder that's removed during the game is made again, and held" {
     wait(1s)
     expect scenarios.run_command("", has_terminal: true).exit_code == 1
     quit(game)
-    expect game.stderr() == "" and press(launch(), "") == unbroken(1, "dw")
+    expect game.stderr() == "" and press(launch(), "") == after_keys(1, "dw").words()
   })
 }
 
@@ -436,18 +433,11 @@ test "a game whose folder was removed doesn't write over the save of a later one
     quit(first)
     expect has_complained(first, if has_ended { "exists" } else { "another game" })
     if not has_ended { quit(second) }
-    expect press(launch(), "") == unbroken(2, "as")
+    expect press(launch(), "") == after_keys(2, "as").words()
   })
 }
 
 const escape = "dwwwwwaaaasssssss"
-
-// The save that these keys leave.
-fn save_after(keys: Str) -> List<u8> {
-  var sitting = Sitting.new(1)
-  _ = sitting.press(keys)
-  save_format.encode(sitting.state.progress())
-}
 
 // Types the keys, and returns the words on the screen once there's been time to save.
 fn press_and_wait(game: HostProcess, keys: Str) -> Text {
@@ -462,10 +452,10 @@ fn move_into_place(contents: [u8]) {
 }
 
 test "a save that's copied or moved in during a game is left alone, with a warning" {
-  backup = each(save_after(escape), copy "hello".bytes)
+  backup = each(after_keys(1, escape).save(), copy "hello".bytes)
   on_machine(() => {
     game = launch()
-    expect press_and_wait(game, "") == unbroken(1, "")
+    expect press_and_wait(game, "") == after_keys(1, "").words()
     if each(true, false) {
       scenarios.write_file(save_path, backup)
     } else {
@@ -476,7 +466,7 @@ test "a save that's copied or moved in during a game is left alone, with a warni
     expect words.contains("1 (par") and words.contains("Not saving")
     quit(game)
     expect has_complained(game, "another save") and saved_bytes() == backup
-    if backup != "hello".bytes { expect press(launch(), "") == unbroken(1, escape) }
+    if backup != "hello".bytes { expect press(launch(), "") == after_keys(1, escape).words() }
   })
 }
 
@@ -484,14 +474,14 @@ test "once another save has been removed, the next change is saved" {
   on_machine(() => {
     game = launch()
     _ = press_and_wait(game, "d")
-    scenarios.write_file(save_path, save_after(escape))
+    scenarios.write_file(save_path, after_keys(1, escape).save())
     words = press_and_wait(game, "w")
     expect words.contains("2 (par") and words.contains("Not saving")
 
     scenarios.remove_file(save_path)
-    expect press_and_wait(game, "w") == unbroken(1, "dww")
+    expect press_and_wait(game, "w") == after_keys(1, "dww").words()
     quit(game)
-    expect game.stderr() == "" and press(launch(), "") == unbroken(1, "dww")
+    expect game.stderr() == "" and press(launch(), "") == after_keys(1, "dww").words()
   })
 }
 
@@ -499,16 +489,16 @@ test "quitting tells of another save, but a copy of the one that was loaded is n
   on_machine(() => {
     first = launch()
     _ = press_and_wait(first, each("dw", ""))
-    scenarios.write_file(save_path, save_after(escape))
+    scenarios.write_file(save_path, after_keys(1, escape).save())
     quit(first)
     expect has_complained(first, "another save")
 
     second = launch()
-    expect press(second, "") == unbroken(1, escape)
-    scenarios.write_file(save_path, save_after(escape))
-    expect press_and_wait(second, "u") == unbroken(1, escape + "u")
+    expect press(second, "") == after_keys(1, escape).words()
+    scenarios.write_file(save_path, after_keys(1, escape).save())
+    expect press_and_wait(second, "u") == after_keys(1, escape + "u").words()
     quit(second)
-    expect second.stderr() == "" and press(launch(), "") == unbroken(1, escape + "u")
+    expect second.stderr() == "" and press(launch(), "") == after_keys(1, escape + "u").words()
   })
 }
 
@@ -533,7 +523,7 @@ type Story { game: HostProcess, keys: Text, own_saves: List<List<u8>> }
 
 fn Story.begin(has_save: Bool) -> Story {
   keys = if has_save { "da" } else { "" }
-  own_saves: List<List<u8>> = if has_save { [save_after(keys)] } else { [] }
+  own_saves: List<List<u8>> = if has_save { [after_keys(1, keys).save()] } else { [] }
   for contents in own_saves { scenarios.write_file(save_path, contents) }
   game = launch()
   wait(1s)
@@ -556,7 +546,7 @@ fn Story.play(edit self, trouble: Trouble?) {
   expect has_warning == (other is not none or trouble is not none)
   if other is not none {
     expect read_file_bytes(save_path) == other
-  } else if read_file_bytes(save_path) == save_after(@keys) {
+  } else if read_file_bytes(save_path) == after_keys(1, @keys).save() {
     @own_saves.push(saved_bytes())
   } else {
     expect has_warning
@@ -595,7 +585,8 @@ test "whatever is done to the save, an ending keeps everything, or spares and te
     end(story.game, ending)
     if other is none {
       scenarios.power_loss()
-      expect story.game.stderr() == "" and press_and_wait(launch(), "") == unbroken(1, story.keys)
+      expect story.game.stderr() == ""
+        and press_and_wait(launch(), "") == after_keys(1, story.keys).words()
     } else {
       expect has_complained(story.game, "another save") and read_file_bytes(save_path) == other
     }
@@ -610,7 +601,7 @@ test "a folder that the game failed to make again is durable once it has been sa
     if each(true, false) { story.act(:restore(0)) }
     quit(story.game)
     scenarios.power_loss()
-    expect saved_bytes() == save_after(story.keys)
+    expect saved_bytes() == after_keys(1, story.keys).save()
   })
 }
 
@@ -635,10 +626,10 @@ test "a copy that arrives while a damaged save is being moved isn't moved in its
     set_disk_fault(:slow(1s))
     game = launch()
     wait(250ms + 500ms * each(0..10))
-    scenarios.write_file(save_path, save_after(escape))
+    scenarios.write_file(save_path, after_keys(1, escape).save())
     wait(10s)
     quit(game, "d")
-    expect read_file_bytes(save_path) == save_after(escape)
+    expect read_file_bytes(save_path) == after_keys(1, escape).save()
   })
 }
 
@@ -650,7 +641,7 @@ test "a save that's read-only isn't replaced" {
     })
 
     quit(story.game, "d")
-    expect has_complained(story.game, "denied") and saved_bytes() == save_after("da")
+    expect has_complained(story.game, "denied") and saved_bytes() == after_keys(1, "da").save()
   })
 }
 
@@ -659,9 +650,9 @@ test "whatever made a write fail, the game doesn't then take its own save for an
     story = Story.begin(each(true, false))
     simulate(except: [:crash, :power_loss], () => { _ = press_and_wait(story.game, "d") })
     wait(1m)
-    expect press_and_wait(story.game, "w") == unbroken(1, "{story.keys}dw")
+    expect press_and_wait(story.game, "w") == after_keys(1, "{story.keys}dw").words()
     quit(story.game)
-    expect story.game.stderr() == "" and saved_bytes() == save_after("{story.keys}dw")
+    expect story.game.stderr() == "" and saved_bytes() == after_keys(1, "{story.keys}dw").save()
   })
 }
 
@@ -689,7 +680,7 @@ test "each way of ending brings back a save or a folder that was removed" {
     _ = press_and_wait(game, escape)
     if each(true, false) { scenarios.remove_file(save_path) } else { remove_folder() }
     end(game, each(Ending.all))
-    expect game.stderr() == "" and press(launch(), "") == unbroken(1, escape)
+    expect game.stderr() == "" and press(launch(), "") == after_keys(1, escape).words()
   })
 }
 
@@ -707,15 +698,15 @@ test "on a slow disk, the warning comes and goes without a key" {
   on_machine(() => {
     story = Story.begin(false)
     set_disk_fault(:slow(6s))
-    expect press(story.game, "dwww") == unbroken(1, "dwww")
+    expect press(story.game, "dwww") == after_keys(1, "dwww").words()
     wait(3s)
     expect press(story.game, "").contains("Not saving")
     wait(1m)
-    expect press(story.game, "") == unbroken(1, "dwww")
+    expect press(story.game, "") == after_keys(1, "dwww").words()
 
     story.game.signal(:kill)
     set_disk_fault(:ok)
-    expect press(launch(), "") == unbroken(1, "dwww")
+    expect press(launch(), "") == after_keys(1, "dwww").words()
   })
 }
 
@@ -742,7 +733,7 @@ test "q waits for a slow disk, and a signal waits five seconds and then says wha
     _ = press(story.game, "dwww")
     end(story.game, ending, if ending is :q | :ctrl_c { 1m } else { 5100ms })
     if ending is :q | :ctrl_c {
-      expect story.game.stderr() == "" and saved_bytes() == save_after("dwww")
+      expect story.game.stderr() == "" and saved_bytes() == after_keys(1, "dwww").save()
     } else {
       expect has_complained(story.game, "busy")
     }
@@ -818,8 +809,8 @@ test "a relative XDG_STATE_HOME counts as unset" {
     settings: ["HOME=/me", "XDG_STATE_HOME={state}"],
     () => {
       quit(launch(), "dwww")
-      expect read_file_bytes("/me/.local/state/kaleidoscope/save") == save_after("dwww")
-      expect press(launch(), "") == unbroken(1, "dwww") and is_working_folder_untouched()
+      expect read_file_bytes("/me/.local/state/kaleidoscope/save") == after_keys(1, "dwww").save()
+      expect press(launch(), "") == after_keys(1, "dwww").words() and is_working_folder_untouched()
     },
   )
 }
@@ -857,11 +848,11 @@ test "whatever the variables hold, the save's place doesn't depend on the workin
   scenarios.run(main.main, autostart: false, settings: [variables[0], variables[1]], () => {
     // These were saved under a relative path, and are neither loaded nor touched.
     for folder in ["x", "x/.local/state"] {
-      scenarios.write_file("{folder}/kaleidoscope/save", save_after(escape))
+      scenarios.write_file("{folder}/kaleidoscope/save", after_keys(1, escape).save())
     }
 
     var expected = main_host().edit_disk(disk => copy disk.files)
-    if place is some(path) { expected[path] = save_after("dw") }
+    if place is some(path) { expected[path] = after_keys(1, "dw").save() }
 
     game = launch()
     expect press_and_wait(game, "dw").contains("Not saving") == (place is none)

@@ -212,18 +212,19 @@ test "a peek shows the next mirrors and what would stop them, all through each s
   }
 }
 
-type Action = step(Direction) | undo | restart
-type Actions = List<Action> where it.size <= 40
+// What the player does within one try.
+type Input = step(Direction) | undo | restart
+type Inputs = List<Input> where it.size <= 40
 
 // Each position of a try with its count of steps, from the start to the present.
 type History = List<(Scene, Int)>
 
 fn new_history(number: Int) -> History { [(chambers.all[number - 1].start().scene, 0)] }
 
-// Takes the action in the history, and returns its key.
-fn take_action(edit history: History, action: Action) -> Text {
+// Applies the input to the history, and returns its key.
+fn apply(edit history: History, input: Input) -> Text {
   (now, steps) = history[history.size - 1]
-  match action {
+  match input {
     :step(direction) => {
       (after, blamed) = model.answer(now, direction)
       if blamed.is_empty() and now.tile_at(now.dust) is not :exit {
@@ -249,19 +250,19 @@ fn expect_latest(frame: Frame, history: History, blamed: Set<Obstruction>) {
   expect panel_words(frame).contains("Steps {count} (")
 }
 
-test "u and r agree with a plain list of positions" (number: ChamberNumber, actions: Actions) {
+test "u and r agree with a plain list of positions" (number: ChamberNumber, inputs: Inputs) {
   var game = Window.usual.open(number), history = new_history(number)
-  for action in actions {
-    frame = game.press(take_action(edit history, action))
+  for input in inputs {
+    frame = game.press(apply(edit history, input))
     expect_latest(frame, history, Set.of(game.state.play.obstructions()))
   }
 }
 
 // To the history, playing on is a restart and then the solution's first steps.
 fn play_on_in(edit history: History, number: Int, steps: Int) {
-  _ = take_action(edit history, :restart)
+  _ = apply(edit history, :restart)
   for direction in chambers.all[number - 1].solution_steps()[..steps] {
-    _ = take_action(edit history, :step(direction))
+    _ = apply(edit history, :step(direction))
   }
 }
 
@@ -275,7 +276,7 @@ test "Enter hands over each position of each solution, with nothing lit and no m
   var watching = Window.usual.open(number), own = new_history(number)
 
   // This try ends in a refusal.
-  for _ in 0..13 { _ = watching.press(take_action(edit own, :step(:right))) }
+  for _ in 0..13 { _ = watching.press(apply(edit own, :step(:right))) }
   expect not watching.state.play.obstructions().is_empty()
 
   _ = watching.press("v")
@@ -289,7 +290,7 @@ test "Enter hands over each position of each solution, with nothing lit and no m
   }
 }
 
-data Round { actions: Actions, stop: u8 }
+data Round { inputs: Inputs, stop: u8 }
 type Rounds = List<Round> where it.size <= 3
 
 test "playing on, among steps, undos and restarts, agrees with a plain list of positions" (
@@ -298,7 +299,7 @@ test "playing on, among steps, undos and restarts, agrees with a plain list of p
 ) {
   var game = Window.usual.open(number), history = new_history(number)
   for round in rounds {
-    for action in round.actions { game.session.send_keys(take_action(edit history, action)) }
+    for input in round.inputs { game.session.send_keys(apply(edit history, input)) }
     _ = game.render()
     marks = copy game.state.fewest_steps
 
@@ -310,7 +311,7 @@ test "playing on, among steps, undos and restarts, agrees with a plain list of p
 }
 
 type WayOut = next | previous | escape_and_enter
-data Visit { actions: Actions, way_out: WayOut }
+data Visit { inputs: Inputs, way_out: WayOut }
 type Visits = List<Visit> where it.size <= 8
 
 test "however chambers are left, each has its own list of positions" (
@@ -320,15 +321,13 @@ test "however chambers are left, each has its own list of positions" (
   var game = Window.usual.open(first), at: Int = first - 1
   var histories = List.filled_by(chambers.all.size, index => new_history(index + 1))
   for visit in visits {
-    var actions: List<Action> = visit.actions
+    var inputs: List<Input> = visit.inputs
     if visit.way_out is :escape_and_enter {
-      actions.push(:restart)
-      actions.extend(chambers.all[at].solution_steps().map(direction => Action.step(direction)))
+      inputs.push(:restart)
+      inputs.extend(chambers.all[at].solution_steps().map(direction => Input.step(direction)))
     }
 
-    for action in actions {
-      game.session.send_keys(take_action(edit histories[at], action))
-    }
+    for input in inputs { game.session.send_keys(apply(edit histories[at], input)) }
 
     _ = game.render()
     marks = copy game.state.fewest_steps

@@ -4,6 +4,7 @@ import extra/term_ui as ui
 import extra/tui { Frame }
 import ./app { App }
 import ./chambers
+import ./save_format
 import ./view
 
 pub data Sitting {
@@ -43,6 +44,22 @@ pub fn Sitting.play_on_at(edit self, steps: Int) -> Frame {
   _ = @watch(steps)
   @press("\r")
 }
+
+// The words on a screen, with one space between them.
+pub fn words_of(frame: Frame) -> Text { frame.text().words().list().join(" ") }
+
+pub data Aftermath { state: App, frame: Frame }
+
+// What these keys lead to in one unbroken sitting, which begins in this chamber.
+pub fn after_keys(number: Int, keys: Str) -> Aftermath {
+  var sitting = Sitting.new(number)
+  frame = sitting.press(keys)
+  Aftermath { state: sitting.state, frame }
+}
+
+pub fn Aftermath.text(self) -> Text { @frame.text() }
+pub fn Aftermath.words(self) -> Text { words_of(@frame) }
+pub fn Aftermath.save(self) -> List<u8> { save_format.encode(@state.progress()) }
 
 pub fn solution_keys(number: Int) -> Text {
   chambers.all[number - 1].solution

@@ -1,16 +1,11 @@
 import random
 import ./chambers
-import ./sitting { Sitting, solution_keys }
-
-fn screen_after(number: Int, keys: Str) -> Text {
-  var sitting = Sitting.new(number)
-  sitting.press(keys).text()
-}
+import ./sitting { Sitting, after_keys, solution_keys, words_of }
 
 test "the arrows, WASD and hjkl all move" {
-  by_arrows = screen_after(1, "\x1b[C\x1b[A\x1b[D\x1b[B")
+  by_arrows = after_keys(1, "\x1b[C\x1b[A\x1b[D\x1b[B").text()
   expect by_arrows.contains("4 (par 17)")
-  expect screen_after(1, each("dwas", "DWAS", "lkhj")) == by_arrows
+  expect after_keys(1, each("dwas", "DWAS", "lkhj")).text() == by_arrows
 }
 
 test "a far-off scratch is highlighted and named, until the next move" {
@@ -69,13 +64,13 @@ test "a sunk true piece keeps its dot when another shard is reflected into its p
 }
 
 test "undo and restart go back" {
-  expect screen_after(1, each("dwuu", "dwz\x7f", "dwr")) == screen_after(1, "")
+  expect after_keys(1, each("dwuu", "dwz\x7f", "dwr")).text() == after_keys(1, "").text()
 }
 
 test "n and p go round the chambers, and Enter waits for an escape" {
-  expect screen_after(1, "n").contains("2. Narrow Ways")
-  expect screen_after(1, "p").contains("14. The Eyepiece")
-  expect screen_after(1, each("pn", "\r")) == screen_after(1, "")
+  expect after_keys(1, "n").text().contains("2. Narrow Ways")
+  expect after_keys(1, "p").text().contains("14. The Eyepiece")
+  expect after_keys(1, each("pn", "\r")).text() == after_keys(1, "").text()
 }
 
 test "the best escape is the one that's marked" {
@@ -100,9 +95,9 @@ test "each chamber keeps its own try, and undo acts only on the open one" {
   expect sitting.press("p").text() == sunk
 
   standing = sitting.press("u").text()
-  expect standing.contains("3 (par 17)") and standing == screen_after(1, "dww")
-  expect sitting.press("n").text() == screen_after(2, "as")
-  expect sitting.press("uuu").text() == screen_after(2, "")
+  expect standing.contains("3 (par 17)") and standing == after_keys(1, "dww").text()
+  expect sitting.press("n").text() == after_keys(2, "as").text()
+  expect sitting.press("uuu").text() == after_keys(2, "").text()
   expect sitting.press("p").text() == standing
 }
 
@@ -113,7 +108,7 @@ test "a try keeps its mirrors and its restart, but not its refusal" {
   back = sitting.press("np")
   expect back.text().contains("2 (par") and back.text().contains("| [\\]")
   expect ui.highlighted_text(back).is_blank() and back.text().contains("Step on the rim")
-  expect sitting.press("rnp").text() == screen_after(9, "")
+  expect sitting.press("rnp").text() == after_keys(9, "").text()
   expect sitting.press("u").runs() == back.runs()
 }
 
@@ -128,9 +123,10 @@ test "a chamber that was left by Enter is still escaped, until r starts it again
 }
 
 test "a peek is only offered in a chamber with a rim, until the dust is out" {
-  expect screen_after(9, "").contains("Space") and not screen_after(1, "").contains("Space")
-  escaped = screen_after(9, solution_keys(9))
-  expect not escaped.contains("Space") and screen_after(9, solution_keys(9) + " ") == escaped
+  expect after_keys(9, "").text().contains("Space")
+    and not after_keys(1, "").text().contains("Space")
+  escaped = after_keys(9, solution_keys(9)).text()
+  expect not escaped.contains("Space") and after_keys(9, solution_keys(9) + " ").text() == escaped
 }
 
 test "the whole game can be played on 80 by 24, with nothing cut off" {
@@ -144,10 +140,10 @@ test "the whole game can be played on 80 by 24, with nothing cut off" {
 }
 
 test "Space shows the next mirrors, and any key goes back without moving" {
-  expect screen_after(9, "").contains("[|] \\")
-  expect screen_after(9, " ").contains("| [\\]")
-  expect screen_after(9, each("  ", " d", " q")) == screen_after(9, "")
-  expect screen_after(1, " ") == screen_after(1, "")
+  expect after_keys(9, "").text().contains("[|] \\")
+  expect after_keys(9, " ").text().contains("| [\\]")
+  expect after_keys(9, each("  ", " d", " q")).text() == after_keys(9, "").text()
+  expect after_keys(1, " ").text() == after_keys(1, "").text()
 }
 
 test "a peek foretells each step onto the rim, refused or not" (
@@ -183,18 +179,20 @@ test "the stored solution plays to the exit, and leaves the player's try and mar
   }
 
   expect sitting.state.mode is :watching(replay) and replay.now.board.has_escaped()
-  expect sitting.press("x").text() == screen_after(number, "a")
+  expect sitting.press("x").text() == after_keys(number, "a").text()
 }
 
 test "Enter stops the solution, whose steps can be taken back, and count toward an escape" {
   var sitting = Sitting.new(1)
   sunk = sitting.play_on_at(4).text()
-  expect sunk.contains("4 (par 17)") and sunk.contains("░▗▖░") and sunk == screen_after(1, "dwww")
+  expect sunk.contains("4 (par 17)")
+    and sunk.contains("░▗▖░")
+    and sunk == after_keys(1, "dwww").text()
   sitting.session.advance(1s)
   expect sitting.render().text() == sunk
 
   standing = sitting.press("u").text()
-  expect standing.contains("3 (par 17)") and standing == screen_after(1, "dww")
+  expect standing.contains("3 (par 17)") and standing == after_keys(1, "dww").text()
   escaped = sitting.press("wwwaaaasssssss").text()
   expect escaped.contains("17 (par") and escaped.contains("Out, without") and escaped.contains("★·")
 }
@@ -243,7 +241,7 @@ test "playing on after an escape stays in the chamber, and only a new escape bet
   expect sitting.press("dadwwwwwaaaasssssss").text().contains("19 (par 17)")
   game = sitting.play_on_at(10).text()
   expect game.contains("1. First Light") and game.contains("10 (par") and not game.contains("Out")
-  expect sitting.press("m").text().words().list().join(" ").contains("◆ First Light 19/17")
+  expect words_of(sitting.press("m")).contains("◆ First Light 19/17")
   expect sitting.press("\r").text() == game
 
   escaped = sitting.press("sssssss").text()
@@ -256,8 +254,10 @@ test "once the solution's steps are taken back, so can the player's own be" {
   _ = sitting.press("ww")
   steps = each(0, 3)
   _ = sitting.play_on_at(steps)
-  expect sitting.press("u".repeat(steps)).text() == screen_after(1, "")
-  for keys in ["ww", "w", "", ""] { expect sitting.press("u").text() == screen_after(1, keys) }
+  expect sitting.press("u".repeat(steps)).text() == after_keys(1, "").text()
+  for keys in ["ww", "w", "", ""] {
+    expect sitting.press("u").text() == after_keys(1, keys).text()
+  }
 }
 
 test "while the window is too small, Enter only goes back from the solution" {
@@ -276,7 +276,7 @@ test "while the window is too small, Enter only goes back from the solution" {
 test "keys that arrive together with Enter act on the new try" {
   var sitting = Sitting.new(1)
   _ = sitting.watch(4)
-  expect sitting.press("\r\ruuw").text() == screen_after(1, "dww")
+  expect sitting.press("\r\ruuw").text() == after_keys(1, "dww").text()
 }
 
 test "the panel lists Enter until the solution has finished, with nothing cut off" {
@@ -344,7 +344,7 @@ test "the help explains the letters just when there's no color, and loses no wor
   for columns in 54..=81 {
     var sitting = Sitting.new(1, palette)
     sitting.session.resize((columns, rows))
-    page = sitting.press("?").text().words().list().join(" ")
+    page = words_of(sitting.press("?"))
     for words in ["R ruby, E emerald, S sapphire, A amethyst.", "Lowercase is a reflection."] {
       expect page.contains(words) == (palette is not :ansi16)
     }
@@ -413,7 +413,7 @@ test "the notice of a damaged save is whole, and stays until any key, which does
   }
 
   key = each("d", "a", "x", "n", "m", "\t", "\x01")
-  expect sitting.press(key).text() == screen_after(1, key)
+  expect sitting.press(key).text() == after_keys(1, key).text()
 }
 
 test "a window that's too small says so" {
@@ -431,7 +431,7 @@ test "while the window is too small, nothing moves, then or later" {
   _ = sitting.press(each("wuur", "\x1b[A", "K", "z", "\x7f", "R"))
   sitting.session.resize((80, 24))
   expect sitting.render().runs() == before.runs()
-  expect sitting.press("u").text() == screen_after(1, "dw")
+  expect sitting.press("u").text() == after_keys(1, "dw").text()
 }
 
 test "a chamber that doesn't fit can be left for one that does" {
@@ -449,7 +449,7 @@ test "a chamber that doesn't fit can be left for one that does" {
   }
 
   sitting.session.resize((80, 24))
-  expect sitting.press("n").text() == screen_after(3, "")
+  expect sitting.press("n").text() == after_keys(3, "").text()
 }
 
 test "the keys that don't change the try still work in a window that's too small" {
@@ -460,12 +460,12 @@ test "the keys that don't change the try still work in a window that's too small
   sitting.session.resize((30, 5))
   _ = sitting.press(key)
   sitting.session.resize((80, 24))
-  expect sitting.render().text() == screen_after(9, keys + key)
+  expect sitting.render().text() == after_keys(9, keys + key).text()
 }
 
 test "the key that leaves a page, a peek or a solution doesn't also change the try" {
   keys = "a" + each("?", "m", " ", "v") + each("a", "u", "r")
-  expect screen_after(14, keys) == screen_after(14, "a")
+  expect after_keys(14, keys).text() == after_keys(14, "a").text()
 }
 
 type KeyChoices = List<u8> where it.size <= 30
