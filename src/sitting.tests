@@ -7,6 +7,9 @@ import ./chambers
 import ./save_format
 import ./view
 
+// The tests' own copy of the time between a solution's steps.
+pub const solution_pace = 300ms
+
 pub data Sitting {
   state: App,
   session: ui.Session = ui.Session.new((80, 24)),
@@ -33,7 +36,7 @@ pub fn Sitting.press(edit self, keys: Str) -> Frame {
 pub fn Sitting.watch(edit self, steps: Int) -> Frame {
   var frame = @press("v")
   for _ in 0..steps {
-    @session.advance(300ms)
+    @session.advance(solution_pace)
     frame = @render()
   }
 
