@@ -7,6 +7,7 @@ import ./looks
 import ./model
 import ./plan
 import ./shard { Hue }
+import ./sitting { Sitting }
 
 fn whole_picture(shown: Scene, highlights: [Obstruction], scale: Scale) -> Frame {
   side = 2 * shown.layout.radius + 1
@@ -363,4 +364,11 @@ test "however sunk shards overlap, the dots are their true pieces, and the color
       }
     }
   }
+}
+
+test "a sunk true piece keeps its dot when another shard is reflected into its pit" {
+  var sitting = Sitting.new(11)
+  screen = sitting.press("sdwwddswawassaswsdddaaa").text()
+  expect sitting.state.sight().0.shards.count(glass => glass.is_sunk) == 2
+  expect screen.count("░▗▖░") == 2
 }
