@@ -2,50 +2,18 @@
 import file_details
 import io
 import extra/term_ui as ui
-import extra/tui { Frame, Pane }
 import server/scenarios {
   HostProcess, main_host, read_file, read_file_bytes, set_disk_fault, start_command, wait,
 }
-import ./main
+import ./machine {
+  Ending, end, escape, frame_of, from_outside, has_complained, launch, launch_from, names_in,
+  on_machine, on_machine_with, press, press_and_wait, quit, remove_folder, save_path, saved_bytes,
+  steps_saved,
+}
 import ./save_format
 import ./sitting { after_keys, solution_keys, words_of }
 
 with scenarios
-
-const save_path = "/state/kaleidoscope/save"
-
-fn on_machine(story: fn()) {
-  scenarios.run(main.main, autostart: false, settings: ["XDG_STATE_HOME=/state"], story)
-}
-
-fn frame_of(game: HostProcess, size: (Int, Int) = (80, 24)) -> Frame {
-  var pane = Pane.new(size.0, size.1, 0)
-  _ = pane.push(game.terminal_output().bytes)
-  pane.frame(0)
-}
-
-// Types the keys, and returns the words on the screen a moment later.
-fn press(game: HostProcess, keys: Str) -> Text {
-  game.type_text(keys)
-  wait(10ms)
-  words_of(frame_of(game))
-}
-
-fn launch(arguments: Str = "") -> HostProcess {
-  game = start_command(arguments, has_terminal: true)
-  wait(10ms)
-  game
-}
-
-fn quit(game: HostProcess, keys: Str = "") {
-  game.type_text("{keys}q")
-  expect game.wait_for_exit(5s) == 0
-}
-
-// Whether standard error has just one line, which gives this reason for not saving.
-fn has_complained(game: HostProcess, reason: Str) -> Bool {
-  game.stderr().lines() is [line] and line.contains("wasn't saved") and line.contains(reason)
-}
 
 test "each try comes back with its history, and a number only chooses the open chamber" {
   on_machine(() => {
@@ -141,8 +109,7 @@ test "escapes from every run count toward the ending, which isn't open at the ne
     for keys in ["", "uuss"] { expect press(again, keys).contains("17 (par 17)") }
     expect press(again, "m") == ending
     again.resize(54, 13)
-    wait(1s)
-    small = words_of(frame_of(again, (54, 13)))
+    small = press_and_wait(again, "", (54, 13))
     expect small.contains("the only one of you.") and small.count("★") == 14
   })
 }
@@ -196,7 +163,7 @@ test "--no-save makes no folder, and reads no save" {
 
 test "the folder is under HOME if XDG_STATE_HOME is unset or empty" {
   state = each("OTHER=", "XDG_STATE_HOME=")
-  scenarios.run(main.main, autostart: false, settings: ["HOME=/me", state], () => {
+  on_machine_with(["HOME=/me", state], () => {
     quit(launch(), "dw")
     expect read_file_bytes("/me/.local/state/kaleidoscope/save") is not none
     expect press(launch(), "") == after_keys(1, "dw").words()
@@ -208,9 +175,7 @@ test "if the folder can't be opened, the game goes on, and says why at the end" 
     scenarios.write_file("/state", "plain")
     game = launch("7")
     game.resize(54, 13)
-    game.type_text("ssdsa")
-    wait(1s)
-    words = words_of(frame_of(game, (54, 13)))
+    words = press_and_wait(game, "ssdsa", (54, 13))
     for part in ["4 (par", "Not saving", "Nothing moves: glass would", "hit a scratch."] {
       expect words.contains(part)
     }
@@ -232,8 +197,6 @@ test "a save that can't be read is left alone for the whole run" {
     expect press(launch(), "") == after_keys(1, "dw").words()
   })
 }
-
-fn saved_bytes() -> List<u8> { read_file_bytes(save_path) else panic("there's no save") }
 
 fn expect_fresh_start_after_damage(game: HostProcess) {
   words = press(game, "")
@@ -349,19 +312,14 @@ test "keys don't wait for a slow disk, and those pressed during a write are kept
 test "after a failed write, the last good save stays, and the next change or quitting tries again" {
   on_machine(() => {
     game = launch()
-    _ = press(game, "dw")
-    wait(1s)
+    _ = press_and_wait(game, "dw")
     good = saved_bytes()
     set_disk_fault(each(scenarios.DiskFault.full, :error))
-    _ = press(game, "w")
-    wait(1s)
-    expect press(game, "").contains("Not saving") and saved_bytes() == good
+    expect press_and_wait(game, "w").contains("Not saving") and saved_bytes() == good
 
     set_disk_fault(:ok)
     keys = each("", "w", "u")
-    _ = press(game, keys)
-    wait(1s)
-    expect press(game, "").contains("Not saving") == keys.is_empty()
+    expect press_and_wait(game, keys).contains("Not saving") == keys.is_empty()
     quit(game)
     expect game.stderr() == "" and press(launch(), "") == after_keys(1, "dww" + keys).words()
   })
@@ -384,16 +342,13 @@ test "whatever fails, the save is never spoiled, and a quiet exit has kept every
     quit(launch(), "d")
     game = simulate(() => {
       started = launch()
-      started.type_text("w")
-      wait(1s)
+      _ = press_and_wait(started, "w")
       started.type_text("wq")
       _ = started.wait_for_exit(1m)
       started
     })
 
-    next = launch()
-    wait(1s)
-    shown = press(next, "")
+    shown = press_and_wait(launch(), "")
     expect ["d", "dw", "dww"].any(keys => shown == after_keys(1, keys).words())
     if game.exit_code() == 0 and game.stderr() == "" {
       expect shown == after_keys(1, "dww").words()
@@ -401,17 +356,12 @@ test "whatever fails, the save is never spoiled, and a quiet exit has kept every
   })
 }
 
-fn remove_folder() {
-  main_host().run_function(() => io.remove_tree("/state") catch e { panic("{e}") })
-}
-
 test "a folder that's removed during the game is made again, and held" {
   on_machine(() => {
     game = launch()
     _ = press(game, "d")
     remove_folder()
-    _ = press(game, "w")
-    wait(1s)
+    _ = press_and_wait(game, "w")
     expect scenarios.run_command("", has_terminal: true).exit_code == 1
     quit(game)
     expect game.stderr() == "" and press(launch(), "") == after_keys(1, "dw").words()
@@ -427,9 +377,7 @@ test "a game whose folder was removed doesn't write over the save of a later one
     has_ended = each(true, false)
     if has_ended { quit(second) }
 
-    _ = press(first, "d")
-    wait(1s)
-    expect press(first, "").contains("Not saving")
+    expect press_and_wait(first, "d").contains("Not saving")
     quit(first)
     expect has_complained(first, if has_ended { "exists" } else { "another game" })
     if not has_ended { quit(second) }
@@ -437,18 +385,9 @@ test "a game whose folder was removed doesn't write over the save of a later one
   })
 }
 
-const escape = "dwwwwwaaaasssssss"
-
-// Types the keys, and returns the words on the screen once there's been time to save.
-fn press_and_wait(game: HostProcess, keys: Str) -> Text {
-  game.type_text(keys)
-  wait(1s)
-  press(game, "")
-}
-
 fn move_into_place(contents: [u8]) {
   scenarios.write_file("/state/backup", contents)
-  main_host().run_function(() => io.rename("/state/backup", save_path) catch e { panic("{e}") })
+  from_outside(() => io.rename("/state/backup", save_path))
 }
 
 test "a save that's copied or moved in during a game is left alone, with a warning" {
@@ -524,10 +463,7 @@ type Story { game: HostProcess, keys: Text, own_saves: List<List<u8>> }
 fn Story.begin(has_save: Bool) -> Story {
   keys = if has_save { "da" } else { "" }
   own_saves: List<List<u8>> = if has_save { [after_keys(1, keys).save()] } else { [] }
-  for contents in own_saves { scenarios.write_file(save_path, contents) }
-  game = launch()
-  wait(1s)
-  Story { game, keys, own_saves }
+  Story { game: launch_from(keys), keys, own_saves }
 }
 
 fn Story.other_save(self) -> List<u8>? {
@@ -557,7 +493,7 @@ fn Story.play(edit self, trouble: Trouble?) {
 // whoever makes that folder has to.
 fn copy_in(contents: [u8]) {
   scenarios.write_file(save_path, contents)
-  main_host().run_function(() => io.sync_parent("/state") catch e { panic("{e}") })
+  from_outside(() => io.sync_parent("/state"))
 }
 
 fn Story.act(edit self, deed: Deed) {
@@ -607,16 +543,15 @@ test "a folder that the game failed to make again is durable once it has been sa
 
 test "a copy that arrives while the game waits for the disk is left alone" {
   on_machine(() => {
-    story = Story.begin(each(true, false))
+    game = launch_from(each("da", ""))
     set_disk_fault(:slow(1s))
-    _ = press(story.game, "d")
+    _ = press(game, "d")
     wait(250ms + 500ms * each(0..6))
     scenarios.write_file(save_path, "hello")
     wait(each(0s, 5s))
-    quit(story.game)
-    expect has_complained(story.game, "another save") and read_file(save_path) == "hello"
-    expect main_host().run_function(() => io.list_names("/state/kaleidoscope") catch _ { [] })
-      == ["save"]
+    quit(game)
+    expect has_complained(game, "another save") and read_file(save_path) == "hello"
+    expect names_in("/state/kaleidoscope") == ["save"]
   })
 }
 
@@ -635,43 +570,23 @@ test "a copy that arrives while a damaged save is being moved isn't moved in its
 
 test "a save that's read-only isn't replaced" {
   on_machine(() => {
-    story = Story.begin(true)
-    main_host().run_function(() => file_details.chmod("/state/kaleidoscope/save", 0o444) catch e {
-      panic("{e}")
-    })
-
-    quit(story.game, "d")
-    expect has_complained(story.game, "denied") and saved_bytes() == after_keys(1, "da").save()
+    game = launch_from("da")
+    from_outside(() => file_details.chmod(save_path, 0o444))
+    quit(game, "d")
+    expect has_complained(game, "denied") and saved_bytes() == after_keys(1, "da").save()
   })
 }
 
 test "whatever made a write fail, the game doesn't then take its own save for another's" {
   on_machine(() => {
-    story = Story.begin(each(true, false))
-    simulate(except: [:crash, :power_loss], () => { _ = press_and_wait(story.game, "d") })
+    saved_keys = each("da", "")
+    game = launch_from(saved_keys)
+    simulate(except: [:crash, :power_loss], () => { _ = press_and_wait(game, "d") })
     wait(1m)
-    expect press_and_wait(story.game, "w") == after_keys(1, "{story.keys}dw").words()
-    quit(story.game)
-    expect story.game.stderr() == "" and saved_bytes() == after_keys(1, "{story.keys}dw").save()
+    expect press_and_wait(game, "w") == after_keys(1, "{saved_keys}dw").words()
+    quit(game)
+    expect game.stderr() == "" and saved_bytes() == after_keys(1, "{saved_keys}dw").save()
   })
-}
-
-table Ending      | status: Int {
-  q               | 0
-  ctrl_c          | 130
-  sigterm         | 143
-  closed_terminal | 129
-}
-
-fn end(game: HostProcess, ending: Ending, time_limit: Duration = 5s) {
-  match ending {
-    :q => game.type_text("q")
-    :ctrl_c => game.type_text("\x03")
-    :sigterm => game.signal(:term)
-    :closed_terminal => game.signal(:hup)
-  }
-
-  expect game.wait_for_exit(time_limit) == ending.status
 }
 
 test "each way of ending brings back a save or a folder that was removed" {
@@ -687,24 +602,24 @@ test "each way of ending brings back a save or a folder that was removed" {
 test "with nothing to write, quitting makes no save, and doesn't wait for the disk" {
   has_save = each(true, false)
   on_machine(() => {
-    story = Story.begin(has_save)
+    game = launch_from(if has_save { "da" } else { "" })
     set_disk_fault(:slow(6s), optional: true)
-    quit(story.game)
-    expect story.game.stderr() == "" and (read_file_bytes(save_path) is not none) == has_save
+    quit(game)
+    expect game.stderr() == "" and (read_file_bytes(save_path) is not none) == has_save
   })
 }
 
 test "on a slow disk, the warning comes and goes without a key" {
   on_machine(() => {
-    story = Story.begin(false)
+    game = launch_from("")
     set_disk_fault(:slow(6s))
-    expect press(story.game, "dwww") == after_keys(1, "dwww").words()
+    expect press(game, "dwww") == after_keys(1, "dwww").words()
     wait(3s)
-    expect press(story.game, "").contains("Not saving")
+    expect press(game, "").contains("Not saving")
     wait(1m)
-    expect press(story.game, "") == after_keys(1, "dwww").words()
+    expect press(game, "") == after_keys(1, "dwww").words()
 
-    story.game.signal(:kill)
+    game.signal(:kill)
     set_disk_fault(:ok)
     expect press(launch(), "") == after_keys(1, "dwww").words()
   })
@@ -712,30 +627,30 @@ test "on a slow disk, the warning comes and goes without a key" {
 
 test "on an ordinary disk, a held key never brings the warning" {
   on_machine(() => {
-    story = Story.begin(false)
+    game = launch_from("")
     set_disk_fault(:slow(each(1ms, 200ms)))
     for count in 0..150 {
-      story.game.type_text(if count % 2 == 0 { "d" } else { "a" })
+      game.type_text(if count % 2 == 0 { "d" } else { "a" })
       wait(33ms)
     }
 
     wait(5s)
-    expect press(story.game, "").contains("150 (par")
-    expect not story.game.terminal_output().contains("Not saving")
+    expect press(game, "").contains("150 (par")
+    expect not game.terminal_output().contains("Not saving")
   })
 }
 
 test "q waits for a slow disk, and a signal waits five seconds and then says what was lost" {
   ending = each(Ending.all)
   on_machine(() => {
-    story = Story.begin(false)
+    game = launch_from("")
     set_disk_fault(:slow(6s))
-    _ = press(story.game, "dwww")
-    end(story.game, ending, if ending is :q | :ctrl_c { 1m } else { 5100ms })
+    _ = press(game, "dwww")
+    end(game, ending, if ending is :q | :ctrl_c { 1m } else { 5100ms })
     if ending is :q | :ctrl_c {
-      expect story.game.stderr() == "" and saved_bytes() == after_keys(1, "dwww").save()
+      expect game.stderr() == "" and saved_bytes() == after_keys(1, "dwww").save()
     } else {
-      expect has_complained(story.game, "busy")
+      expect has_complained(game, "busy")
     }
   })
 }
@@ -746,18 +661,13 @@ type SyncTicks = Int where 0 <= it <= 12
 type Pause = Int where 1 <= it <= 12
 type Pauses = List<Pause> where 1 <= it.size <= 5
 
-fn steps_saved() -> Int {
-  if read_file_bytes(save_path) is none { return 0 }
-  (save_format.decode(saved_bytes()) else panic("the save is damaged")).play.now.steps
-}
-
 // The save shows a step one sync before that step is safe. Times may be 100 ms off either way.
 test "the warning shows just while a step that's over two seconds old could be lost" (
   sync_ticks: SyncTicks,
   pauses: Pauses,
 ) {
   on_machine(() => {
-    game = Story.begin(false).game
+    game = launch_from("")
     set_disk_fault(:slow(tick * sync_ticks + 1ms), optional: true)
     var made = List<MonotonicTime>(), seen = List<MonotonicTime>(), has_warning = false
     for pause in pauses {
@@ -786,7 +696,7 @@ test "however slow the disk, an ending keeps everything or says in one line that
   ending: Ending,
 ) {
   on_machine(() => {
-    game = Story.begin(false).game
+    game = launch_from("")
     set_disk_fault(:slow(tick * Int(sync_ticks) + 1ms))
     _ = press(game, "dwww")
     wait(tick * pause)
@@ -797,36 +707,24 @@ test "however slow the disk, an ending keeps everything or says in one line that
 }
 
 // A simulated machine starts with just the folder `data` there.
-fn is_working_folder_untouched() -> Bool {
-  main_host().run_function(() => io.list_names(".") catch e { panic("{e}") }) == ["data"]
-}
+fn is_working_folder_untouched() -> Bool { names_in(".") == ["data"] }
 
 test "a relative XDG_STATE_HOME counts as unset" {
   state = each("state", "~/state", ".")
-  scenarios.run(
-    main.main,
-    autostart: false,
-    settings: ["HOME=/me", "XDG_STATE_HOME={state}"],
-    () => {
-      quit(launch(), "dwww")
-      expect read_file_bytes("/me/.local/state/kaleidoscope/save") == after_keys(1, "dwww").save()
-      expect press(launch(), "") == after_keys(1, "dwww").words() and is_working_folder_untouched()
-    },
-  )
+  on_machine_with(["HOME=/me", "XDG_STATE_HOME={state}"], () => {
+    quit(launch(), "dwww")
+    expect read_file_bytes("/me/.local/state/kaleidoscope/save") == after_keys(1, "dwww").save()
+    expect press(launch(), "") == after_keys(1, "dwww").words() and is_working_folder_untouched()
+  })
 }
 
 test "with a relative HOME too, nothing is saved, and the game says so" {
-  scenarios.run(
-    main.main,
-    autostart: false,
-    settings: ["HOME=home", "XDG_STATE_HOME=state"],
-    () => {
-      game = launch()
-      expect press_and_wait(game, "").contains("Not saving")
-      quit(game, "dw")
-      expect has_complained(game, "HOME") and is_working_folder_untouched()
-    },
-  )
+  on_machine_with(["HOME=home", "XDG_STATE_HOME=state"], () => {
+    game = launch()
+    expect press_and_wait(game, "").contains("Not saving")
+    quit(game, "dw")
+    expect has_complained(game, "HOME") and is_working_folder_untouched()
+  })
 }
 
 test "whatever the variables hold, the save's place doesn't depend on the working folder" {
@@ -845,7 +743,7 @@ test "whatever the variables hold, the save's place doesn't depend on the workin
     none
   }
 
-  scenarios.run(main.main, autostart: false, settings: [variables[0], variables[1]], () => {
+  on_machine_with([variables[0], variables[1]], () => {
     // These were saved under a relative path, and are neither loaded nor touched.
     for folder in ["x", "x/.local/state"] {
       scenarios.write_file("{folder}/kaleidoscope/save", after_keys(1, escape).save())
