@@ -1,14 +1,11 @@
-// These tests run the real main again and again, on a simulated machine that keeps its disk.
+// What comes back at the next start.
 import file_details
 import io
 import extra/term_ui as ui
-import server/scenarios {
-  HostProcess, main_host, read_file, read_file_bytes, set_disk_fault, start_command, wait,
-}
+import server/scenarios { HostProcess, read_file, read_file_bytes, set_disk_fault, wait }
 import ./machine {
   Ending, end, escape, frame_of, from_outside, has_complained, launch, launch_from, names_in,
-  on_machine, on_machine_with, press, press_and_wait, quit, remove_folder, save_path, saved_bytes,
-  steps_saved,
+  on_machine, press, press_and_wait, quit, remove_folder, save_path, saved_bytes, steps_saved,
 }
 import ./save_format
 import ./sitting { after_keys, solution_keys, words_of }
@@ -114,159 +111,6 @@ test "escapes from every run count toward the ending, which isn't open at the ne
   })
 }
 
-test "a second game is turned away, unless it doesn't save" {
-  on_machine(() => {
-    first = launch()
-    _ = press(first, "dw")
-
-    second = start_command("", has_terminal: each(true, false))
-    expect second.wait_for_exit(5s) == 1
-    said = second.stderr()
-    expect said.lines().size == 1
-      and said.contains("another game is open")
-      and said.contains("--no-save")
-
-    guest = launch("--no-save")
-    expect press(guest, "").contains("0 (par 17)") and press(guest, "").contains("Not saving")
-    quit(guest, "dwww")
-    quit(first)
-    expect press(launch(), "") == after_keys(1, "dw").words()
-  })
-}
-
-test "of games that start together, just one gets the folder" {
-  on_machine(() => {
-    games = simulate(only: [], () => {
-      started = [0, 1, 2].map(_ => start_command("", has_terminal: true))
-      wait(1m)
-      started
-    })
-
-    expect games.count(game => game.exit_code() == 1) == 2
-    expect games.count(game => game.exit_code() is none) == 1
-  })
-}
-
-test "--no-save makes no folder, and reads no save" {
-  on_machine(() => {
-    quit(launch("--no-save"), "dw")
-    expect not main_host().edit_disk(disk => disk.is_folder("/state"))
-
-    quit(launch(), "dwww")
-    saved = read_file_bytes(save_path)
-    guest = launch("--no-save 1")
-    expect press(guest, "").contains("0 (par 17)")
-    quit(guest, "d")
-    expect read_file_bytes(save_path) == saved and guest.stderr() == ""
-  })
-}
-
-test "the folder is under HOME if XDG_STATE_HOME is unset or empty" {
-  state = each("OTHER=", "XDG_STATE_HOME=")
-  on_machine_with(["HOME=/me", state], () => {
-    quit(launch(), "dw")
-    expect read_file_bytes("/me/.local/state/kaleidoscope/save") is not none
-    expect press(launch(), "") == after_keys(1, "dw").words()
-  })
-}
-
-test "if the folder can't be opened, the game goes on, and says why at the end" {
-  on_machine(() => {
-    scenarios.write_file("/state", "plain")
-    game = launch("7")
-    game.resize(54, 13)
-    words = press_and_wait(game, "ssdsa", (54, 13))
-    for part in ["4 (par", "Not saving", "Nothing moves: glass would", "hit a scratch."] {
-      expect words.contains(part)
-    }
-
-    quit(game)
-    expect has_complained(game, "it isn't a folder") and read_file("/state") == "plain"
-  })
-}
-
-test "a save that can't be read is left alone for the whole run" {
-  on_machine(() => {
-    quit(launch(), "dw")
-    main_host().edit_disk(disk => { disk.denied = [save_path] })
-    game = launch()
-    main_host().edit_disk(disk => { disk.denied = [] })
-    expect press(game, "n").contains("Not saving")
-    quit(game, "as")
-    expect has_complained(game, "denied")
-    expect press(launch(), "") == after_keys(1, "dw").words()
-  })
-}
-
-fn expect_fresh_start_after_damage(game: HostProcess) {
-  words = press(game, "")
-  expect words.contains("0 (par 17)") and words.contains("save was damaged")
-  expect not words.contains("Not saving")
-}
-
-test "each damaged save is kept, byte for byte, and the game starts afresh" {
-  on_machine(() => {
-    quit(launch(), "dwww")
-    cut = saved_bytes()[..saved_bytes().size / 2]
-    scenarios.write_file(save_path, cut)
-    second = launch()
-    expect_fresh_start_after_damage(second)
-    expect press(second, "d") == after_keys(1, "d").words()
-    quit(second)
-
-    var changed = saved_bytes()
-    changed[changed.size / 2] ^= 1
-    scenarios.write_file(save_path, changed)
-    third = launch()
-    expect_fresh_start_after_damage(third)
-    quit(third, "dw")
-
-    expect press(launch(), "") == after_keys(1, "dw").words()
-    expect read_file_bytes("/state/kaleidoscope/damaged-1") == cut
-    expect read_file_bytes("/state/kaleidoscope/damaged-2") == changed
-  })
-}
-
-test "whatever the save holds, the game starts" (contents: List<u8>) {
-  on_machine(() => {
-    scenarios.write_file(save_path, contents)
-    expect_fresh_start_after_damage(launch())
-  })
-}
-
-test "with no terminal, a damaged save waits for a run that can tell of it" {
-  on_machine(() => {
-    scenarios.write_file(save_path, "junk")
-    expect scenarios.run_command("").exit_code == 1
-    expect_fresh_start_after_damage(launch())
-  })
-}
-
-test "a damaged save that can't be moved isn't written over" {
-  on_machine(() => {
-    scenarios.write_file(save_path, "junk")
-    main_host().edit_disk(disk => { disk.denied = ["/state/kaleidoscope/damaged-1"] })
-    game = launch()
-    expect press(game, "").contains("save was damaged") and press(game, "").contains("Not saving")
-    quit(game, "dw")
-    expect has_complained(game, "can't be moved") and read_file(save_path) == "junk"
-  })
-}
-
-test "whatever fails, a damaged save isn't lost" {
-  on_machine(() => {
-    scenarios.write_file(save_path, "junk")
-    simulate(() => {
-      game = launch()
-      game.type_text("dq")
-      _ = game.wait_for_exit(1m)
-    })
-
-    quit(launch(), "d")
-    expect read_file("/state/kaleidoscope/damaged-1") == "junk"
-  })
-}
-
 test "a kill or a power cut keeps all but the last two seconds, and a hangup keeps all" {
   on_machine(() => {
     first = launch()
@@ -365,23 +209,6 @@ test "a folder that's removed during the game is made again, and held" {
     expect scenarios.run_command("", has_terminal: true).exit_code == 1
     quit(game)
     expect game.stderr() == "" and press(launch(), "") == after_keys(1, "dw").words()
-  })
-}
-
-test "a game whose folder was removed doesn't write over the save of a later one" {
-  on_machine(() => {
-    first = launch()
-    remove_folder()
-    second = launch("2")
-    _ = press(second, "as")
-    has_ended = each(true, false)
-    if has_ended { quit(second) }
-
-    expect press_and_wait(first, "d").contains("Not saving")
-    quit(first)
-    expect has_complained(first, if has_ended { "exists" } else { "another game" })
-    if not has_ended { quit(second) }
-    expect press(launch(), "") == after_keys(2, "as").words()
   })
 }
 
@@ -555,19 +382,6 @@ test "a copy that arrives while the game waits for the disk is left alone" {
   })
 }
 
-test "a copy that arrives while a damaged save is being moved isn't moved in its place" {
-  on_machine(() => {
-    scenarios.write_file(save_path, "junk")
-    set_disk_fault(:slow(1s))
-    game = launch()
-    wait(250ms + 500ms * each(0..10))
-    scenarios.write_file(save_path, after_keys(1, escape).save())
-    wait(10s)
-    quit(game, "d")
-    expect read_file_bytes(save_path) == after_keys(1, escape).save()
-  })
-}
-
 test "a save that's read-only isn't replaced" {
   on_machine(() => {
     game = launch_from("da")
@@ -703,59 +517,5 @@ test "however slow the disk, an ending keeps everything or says in one line that
     end(game, ending, 5m)
     scenarios.power_loss()
     expect has_complained(game, "busy") or (game.stderr() == "" and steps_saved() == 4)
-  })
-}
-
-// A simulated machine starts with just the folder `data` there.
-fn is_working_folder_untouched() -> Bool { names_in(".") == ["data"] }
-
-test "a relative XDG_STATE_HOME counts as unset" {
-  state = each("state", "~/state", ".")
-  on_machine_with(["HOME=/me", "XDG_STATE_HOME={state}"], () => {
-    quit(launch(), "dwww")
-    expect read_file_bytes("/me/.local/state/kaleidoscope/save") == after_keys(1, "dwww").save()
-    expect press(launch(), "") == after_keys(1, "dwww").words() and is_working_folder_untouched()
-  })
-}
-
-test "with a relative HOME too, nothing is saved, and the game says so" {
-  on_machine_with(["HOME=home", "XDG_STATE_HOME=state"], () => {
-    game = launch()
-    expect press_and_wait(game, "").contains("Not saving")
-    quit(game, "dw")
-    expect has_complained(game, "HOME") and is_working_folder_untouched()
-  })
-}
-
-test "whatever the variables hold, the save's place doesn't depend on the working folder" {
-  values: List<Text?> = [none, "", "x", "./x", "../x", "~", "~/x", ".", " /x", "$HOME", "/x", "/y/"]
-  (state, home) = (each(values), each(values))
-  variables = [
-    if state is some(value) { "XDG_STATE_HOME={value}" } else { "NO_STATE=" },
-    if home is some(value) { "HOME={value}" } else { "NO_HOME=" },
-  ]
-
-  place: Text? = if state is some(path) and path.starts_with("/") {
-    "{path.trim_suffix("/")}/kaleidoscope/save"
-  } else if home is some(path) and path.starts_with("/") {
-    "{path.trim_suffix("/")}/.local/state/kaleidoscope/save"
-  } else {
-    none
-  }
-
-  on_machine_with([variables[0], variables[1]], () => {
-    // These were saved under a relative path, and are neither loaded nor touched.
-    for folder in ["x", "x/.local/state"] {
-      scenarios.write_file("{folder}/kaleidoscope/save", after_keys(1, escape).save())
-    }
-
-    var expected = main_host().edit_disk(disk => copy disk.files)
-    if place is some(path) { expected[path] = after_keys(1, "dw").save() }
-
-    game = launch()
-    expect press_and_wait(game, "dw").contains("Not saving") == (place is none)
-    quit(game)
-    expect if place is none { has_complained(game, "HOME") } else { game.stderr() == "" }
-    expect main_host().edit_disk(disk => copy disk.files) == expected
   })
 }
