@@ -1,11 +1,7 @@
-// What comes back at the next start.
-import io
+// What comes back at the next start. Each other subject of saving has a saving_*.tests of its own.
 import extra/term_ui as ui
-import server/scenarios { HostProcess, read_file, read_file_bytes, set_disk_fault, wait }
-import ./machine {
-  Ending, end, escape, frame_of, from_outside, has_complained, launch, launch_from, names_in,
-  on_machine, press, press_and_wait, quit, remove_folder, save_path, saved_bytes,
-}
+import server/scenarios { wait }
+import ./machine { frame_of, launch, on_machine, press, press_and_wait, quit, saved_bytes }
 import ./save_format
 import ./sitting { after_keys, solution_keys }
 
@@ -137,197 +133,5 @@ test "keys that never pause don't put a write off" {
 
     scenarios.power_loss()
     expect save_format.decode(saved_bytes()) is some(state) and state.play.now.steps >= 300
-  })
-}
-
-test "a folder that's removed during the game is made again, and held" {
-  on_machine(() => {
-    game = launch()
-    _ = press(game, "d")
-    remove_folder()
-    _ = press_and_wait(game, "w")
-    expect scenarios.run_command("", has_terminal: true).exit_code == 1
-    quit(game)
-    expect game.stderr() == "" and press(launch(), "") == after_keys(1, "dw").words()
-  })
-}
-
-fn move_into_place(contents: [u8]) {
-  scenarios.write_file("/state/backup", contents)
-  from_outside(() => io.rename("/state/backup", save_path))
-}
-
-test "a save that's copied or moved in during a game is left alone, with a warning" {
-  backup = each(after_keys(1, escape).save(), copy "hello".bytes)
-  on_machine(() => {
-    game = launch()
-    expect press_and_wait(game, "") == after_keys(1, "").words()
-    if each(true, false) {
-      scenarios.write_file(save_path, backup)
-    } else {
-      move_into_place(backup)
-    }
-
-    words = press_and_wait(game, "w")
-    expect words.contains("1 (par") and words.contains("Not saving")
-    quit(game)
-    expect has_complained(game, "another save") and saved_bytes() == backup
-    if backup != "hello".bytes { expect press(launch(), "") == after_keys(1, escape).words() }
-  })
-}
-
-test "once another save has been removed, the next change is saved" {
-  on_machine(() => {
-    game = launch()
-    _ = press_and_wait(game, "d")
-    scenarios.write_file(save_path, after_keys(1, escape).save())
-    words = press_and_wait(game, "w")
-    expect words.contains("2 (par") and words.contains("Not saving")
-
-    scenarios.remove_file(save_path)
-    expect press_and_wait(game, "w") == after_keys(1, "dww").words()
-    quit(game)
-    expect game.stderr() == "" and press(launch(), "") == after_keys(1, "dww").words()
-  })
-}
-
-test "quitting tells of another save, but a copy of the one that was loaded is no other" {
-  on_machine(() => {
-    first = launch()
-    _ = press_and_wait(first, each("dw", ""))
-    scenarios.write_file(save_path, after_keys(1, escape).save())
-    quit(first)
-    expect has_complained(first, "another save")
-
-    second = launch()
-    expect press(second, "") == after_keys(1, escape).words()
-    scenarios.write_file(save_path, after_keys(1, escape).save())
-    expect press_and_wait(second, "u") == after_keys(1, escape + "u").words()
-    quit(second)
-    expect second.stderr() == "" and press(launch(), "") == after_keys(1, escape + "u").words()
-  })
-}
-
-// With `error_after(1)`, a write fails once its file has become the save.
-table Trouble | fault: scenarios.DiskFault {
-  full        | :full
-  first_sync  | :error
-  second_sync | :error_after(1)
-}
-
-type Deed =
-  | play(Trouble?)
-  | copy_in(List<u8>)
-  | restore(u8)  // one of the saves that this game has loaded or written, perhaps its last
-  | remove_save
-  | remove_folder
-
-type Deeds = List<Deed> where it.size <= 8
-
-// A game, the keys that lead to its try, and each save that it has loaded or written.
-type Story { game: HostProcess, keys: Text, own_saves: List<List<u8>> }
-
-fn Story.begin(has_save: Bool) -> Story {
-  keys = if has_save { "da" } else { "" }
-  own_saves: List<List<u8>> = if has_save { [after_keys(1, keys).save()] } else { [] }
-  Story { game: launch_from(keys), keys, own_saves }
-}
-
-fn Story.other_save(self) -> List<u8>? {
-  found = try read_file_bytes(save_path)
-  if @own_saves.last() == found { none } else { found }
-}
-
-fn Story.play(edit self, trouble: Trouble?) {
-  other = @other_save()
-  if trouble is some(kind) { set_disk_fault(kind.fault, optional: true) }
-  key = if @keys.ends_with("d") { "a" } else { "d" }
-  @keys.add(key)
-  has_warning = press_and_wait(@game, key).contains("Not saving")
-  set_disk_fault(:ok)
-
-  expect has_warning == (other is not none or trouble is not none)
-  if other is not none {
-    expect read_file_bytes(save_path) == other
-  } else if read_file_bytes(save_path) == after_keys(1, @keys).save() {
-    @own_saves.push(saved_bytes())
-  } else {
-    expect has_warning
-  }
-}
-
-// This makes the folder if it's missing. The game can't sync the names above its own folder, so
-// whoever makes that folder has to.
-fn copy_in(contents: [u8]) {
-  scenarios.write_file(save_path, contents)
-  from_outside(() => io.sync_parent("/state"))
-}
-
-fn Story.act(edit self, deed: Deed) {
-  match deed {
-    :play(trouble) => @play(trouble)
-    :copy_in(contents) => copy_in(contents)
-    :restore(choice) => if not @own_saves.is_empty() {
-      copy_in(@own_saves[choice % @own_saves.size])
-    }
-    :remove_save => scenarios.remove_file(save_path)
-    :remove_folder => remove_folder()
-  }
-}
-
-test "whatever is done to the save, an ending keeps everything, or spares and tells of another" (
-  has_save: Bool,
-  deeds: Deeds,
-  ending: Ending,
-) {
-  on_machine(() => {
-    var story = Story.begin(has_save)
-    for deed in deeds { story.act(deed) }
-
-    other = story.other_save()
-    end(story.game, ending)
-    if other is none {
-      scenarios.power_loss()
-      expect story.game.stderr() == ""
-        and press_and_wait(launch(), "") == after_keys(1, story.keys).words()
-    } else {
-      expect has_complained(story.game, "another save") and read_file_bytes(save_path) == other
-    }
-  })
-}
-
-test "a folder that the game failed to make again is durable once it has been saved in" {
-  on_machine(() => {
-    var story = Story.begin(true)
-    story.act(:remove_folder)
-    story.act(:play(:first_sync))
-    if each(true, false) { story.act(:restore(0)) }
-    quit(story.game)
-    scenarios.power_loss()
-    expect saved_bytes() == after_keys(1, story.keys).save()
-  })
-}
-
-test "a copy that arrives while the game waits for the disk is left alone" {
-  on_machine(() => {
-    game = launch_from(each("da", ""))
-    set_disk_fault(:slow(1s))
-    _ = press(game, "d")
-    wait(250ms + 500ms * each(0..6))
-    scenarios.write_file(save_path, "hello")
-    wait(each(0s, 5s))
-    quit(game)
-    expect has_complained(game, "another save") and read_file(save_path) == "hello"
-    expect names_in("/state/kaleidoscope") == ["save"]
-  })
-}
-
-test "each way of ending brings back a save or a folder that was removed" {
-  on_machine(() => {
-    game = launch()
-    _ = press_and_wait(game, escape)
-    if each(true, false) { scenarios.remove_file(save_path) } else { remove_folder() }
-    end(game, each(Ending.all))
-    expect game.stderr() == "" and press(launch(), "") == after_keys(1, escape).words()
   })
 }
