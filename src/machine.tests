@@ -1,5 +1,6 @@
 // Helpers for the tests of saving, which run the real main again and again, on a simulated machine
 // that keeps its disk.
+import codec
 import io
 import extra/tui { Frame, Pane }
 import server/scenarios { HostProcess, main_host, read_file_bytes, start_command, wait }
@@ -11,6 +12,13 @@ pub const save_path = "/state/kaleidoscope/save"
 
 // The keys that escape chamber 1 in par.
 pub const escape = "dwwwwwaaaasssssss"
+
+// The save that `dwrdna` leaves. Players have saves like it, so these bytes must always load.
+pub fn sample_save() -> List<u8> {
+  digits =
+    "8397170aa43bb60260640164c14bddc00655c14bddc06348c070efc14bddc006550261c14bddc03afe89eaeecb"
+  codec.from_hex(digits) else panic("that isn't hexadecimal")
+}
 
 // Each variable is written as NAME=value.
 pub fn on_machine_with(variables: [Text], body: fn()) {

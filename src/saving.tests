@@ -1,7 +1,9 @@
 // What comes back at the next start. Each other subject of saving has a saving_*.tests of its own.
 import extra/term_ui as ui
 import server/scenarios { wait }
-import ./machine { frame_of, launch, on_machine, press, press_and_wait, quit, saved_bytes }
+import ./machine {
+  frame_of, launch, on_machine, press, press_and_wait, quit, sample_save, saved_bytes,
+}
 import ./save_format
 import ./sitting { after_keys, solution_keys }
 
@@ -133,5 +135,18 @@ test "keys that never pause don't put a write off" {
 
     scenarios.power_loss()
     expect save_format.decode(saved_bytes()) is some(state) and state.play.now.steps >= 300
+  })
+}
+
+test "a save has just these bytes, and they give back each try with its history" {
+  on_machine(() => {
+    quit(launch(), "dwrdna")
+    expect saved_bytes() == sample_save() and sample_save().size == 45
+
+    game = launch()
+    expect press(game, "").contains("2. Narrow Ways") and press(game, "").contains("Steps 1 (")
+    expect press(game, "p").contains("1. First Light") and press(game, "").contains("Steps 1 (")
+    expect press(game, "u").contains("Steps 0 (")
+    expect press(game, "u").contains("Steps 2 (")
   })
 }

@@ -2,8 +2,8 @@
 import file_details
 import server/scenarios { set_disk_fault, wait }
 import ./machine {
-  from_outside, has_complained, launch, launch_from, on_machine, press, press_and_wait, quit,
-  save_path, saved_bytes,
+  from_outside, has_complained, launch, launch_from, names_in, on_machine, press, press_and_wait,
+  quit, sample_save, save_path, saved_bytes,
 }
 import ./sitting { after_keys }
 
@@ -74,5 +74,17 @@ test "whatever made a write fail, the game doesn't then take its own save for an
     expect press_and_wait(game, "w") == after_keys(1, "{saved_keys}dw").words()
     quit(game)
     expect game.stderr() == "" and saved_bytes() == after_keys(1, "{saved_keys}dw").save()
+  })
+}
+
+test "a draft that was left behind is ignored, and is gone after the next write" {
+  on_machine(() => {
+    scenarios.write_file(save_path, sample_save())
+    scenarios.write_file("/state/kaleidoscope/.save.draft", "junk")
+    game = launch()
+    expect press_and_wait(game, "") == after_keys(2, "a").words()
+    quit(game, "u")
+    expect game.stderr() == "" and names_in("/state/kaleidoscope") == ["save"]
+    expect press(launch(), "") == after_keys(2, "").words()
   })
 }

@@ -1,6 +1,6 @@
 // A save or a folder that something else removes or replaces during a game.
 import io
-import server/scenarios { read_file, set_disk_fault, wait }
+import server/scenarios { read_file, read_file_bytes, set_disk_fault, wait }
 import ./machine {
   Ending, end, escape, from_outside, has_complained, launch, launch_from, names_in, on_machine,
   press, press_and_wait, quit, remove_folder, save_path, saved_bytes,
@@ -98,5 +98,27 @@ test "a copy that arrives while the game waits for the disk is left alone" {
     quit(game)
     expect has_complained(game, "another save") and read_file(save_path) == "hello"
     expect names_in("/state/kaleidoscope") == ["save"]
+  })
+}
+
+test "a folder that's renamed during the game keeps its save, and a new one takes its place" {
+  on_machine(() => {
+    game = launch()
+    _ = press_and_wait(game, "dw")
+    from_outside(() => io.rename("/state/kaleidoscope", "/state/moved"))
+    expect press_and_wait(game, "w") == after_keys(1, "dww").words()
+    quit(game)
+    expect press(launch(), "") == after_keys(1, "dww").words()
+    expect read_file_bytes("/state/moved/save") == after_keys(1, "dw").save()
+  })
+}
+
+test "a game doesn't hold a new folder that has another save in it" {
+  on_machine(() => {
+    first = launch_from("da")
+    remove_folder()
+    scenarios.write_file(save_path, after_keys(1, escape).save())
+    expect press_and_wait(first, "d").contains("Not saving")
+    expect press(launch(), "") == after_keys(1, escape).words()
   })
 }

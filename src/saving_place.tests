@@ -1,8 +1,9 @@
 // Where the save goes, and what happens if that place can't be used.
+import file_details
 import server/scenarios { main_host, read_file, read_file_bytes }
 import ./machine {
-  escape, has_complained, launch, names_in, on_machine, on_machine_with, press, press_and_wait,
-  quit, save_path,
+  escape, from_outside, has_complained, launch, names_in, on_machine, on_machine_with, press,
+  press_and_wait, quit, sample_save, save_path,
 }
 import ./sitting { after_keys }
 
@@ -110,5 +111,21 @@ test "a save that can't be read is left alone for the whole run" {
     quit(game, "as")
     expect has_complained(game, "denied")
     expect press(launch(), "") == after_keys(1, "dw").words()
+  })
+}
+
+test "a save that's a link is neither opened nor replaced" {
+  on_machine(() => {
+    target: Path = "/state/kaleidoscope/elsewhere"
+    scenarios.write_file(target.display(), sample_save())
+    from_outside(() => file_details.make_symlink(target, save_path))
+    game = launch()
+    words = press_and_wait(game, "")
+    expect words.contains("1. First Light") and words.contains("Steps 0 (")
+    expect words.contains("Not saving") and not words.contains("damaged")
+
+    quit(game, "dw")
+    expect has_complained(game, "link") and read_file_bytes(target.display()) == sample_save()
+    expect from_outside(() => file_details.link_target(save_path)) == target.display()
   })
 }
