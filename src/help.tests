@@ -57,3 +57,26 @@ test "the help explains the letters just when there's no color, and loses no wor
     expect not page.contains("…")
   }
 }
+
+test "the line below the title is blank only where the window can spare it" {
+  (size, palette, is_blank) = each(
+    ((80, 24), ColorSupport.true_color, true),
+    ((54, 25), ColorSupport.true_color, true),
+    ((54, 15), ColorSupport.true_color, true),
+    ((80, 24), ColorSupport.no_color, false),
+    ((54, 24), ColorSupport.true_color, false),
+    ((54, 14), ColorSupport.true_color, false),
+  )
+
+  var sitting = Sitting.new(1, palette)
+  sitting.session.resize(size)
+  lines = sitting.press("?").text().lines()
+  expect lines[0].trim() == "Inside the Kaleidoscope" and lines[1].is_blank() == is_blank
+}
+
+test "the pictures are large from 24 rows up" {
+  (rows, entry) = each((24, "EXIT  The way out"), (23, ">>  The way out"))
+  var sitting = Sitting.new(1)
+  sitting.session.resize((80, rows))
+  expect sitting.press("?").text().contains(entry)
+}

@@ -15,7 +15,7 @@ test "q quits, and the terminal is put back" {
   // If the q were lost, the program would rightly keep running.
   run_as_written()
   Stdin.after(1s, "d")
-  Stdin.after(2s, "q")
+  Stdin.after(2s, each("q", "Q"))
   expect main() == 0 and Terminal.mode is :normal
   expect Stdout.out.contains("First Light")
 }

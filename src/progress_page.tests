@@ -91,6 +91,27 @@ test "the ending is whole at each size, in color or not" {
   }
 }
 
+test "the ending has its sunrise from 21 rows up" {
+  var sitting = all_but_first()
+  _ = sitting.press(solution_keys(1))
+  (rows, has_sunrise) = each((21, true), (20, false))
+  sitting.session.resize((54, rows))
+  expect sitting.render().text().contains("`▄▄'") == has_sunrise
+}
+
+test "after the ending, the panel says Daylight in each chamber that stands escaped" {
+  var sitting = all_but_first()
+  first = words_of(sitting.press(solution_keys(1) + "\r"))
+  expect first.contains("1. First Light") and first.contains("Daylight!")
+
+  second = words_of(sitting.press("n"))
+  for words in ["2. Narrow Ways", "Steps 20 (", "Daylight!"] { expect second.contains(words) }
+
+  undone = words_of(sitting.press("u"))
+  expect undone.contains("Steps 19 (") and undone.contains("Glass blocks corridors.")
+  expect not undone.contains("Daylight!")
+}
+
 test "a key that's held along the last corridor doesn't close the ending" {
   var sitting = all_but_first()
   game = words_of(sitting.press("dwwwwwaaaa" + "\x1b[B".repeat(6)))

@@ -56,3 +56,15 @@ test "any keys can be pressed on a screen of any size" (
     _ = sitting.render()
   }
 }
+
+test "the letters work with Caps Lock" {
+  var sitting = Sitting.new(1)
+  for (keys, steps) in [("DW", 2), ("U", 1), ("Z", 0), ("DWR", 0), ("U", 2)] {
+    expect sitting.press(keys).text().contains("Steps   {steps} (")
+  }
+
+  expect sitting.press("N").text() == after_keys(2, "").text()
+  expect sitting.press("P").text() == after_keys(1, "dw").text()
+  expect sitting.press("V").text().contains("play on from here")
+  expect sitting.press("X").text() == after_keys(1, "dw").text()
+}
