@@ -103,7 +103,7 @@ pub fn App.restored(saved: Progress) -> App? {
     }
   }
 
-  if saved.fewest_steps.any((number, steps) => steps < chambers.all[number - 1].solution.size) {
+  if saved.fewest_steps.any((number, steps) => steps < chambers.all[number - 1].par()) {
     return none
   }
 

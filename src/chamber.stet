@@ -15,6 +15,9 @@ pub fn Chamber.start(self) -> Board {
   Board.new(plan.parse(@plan, @notches)) catch e { panic("the plan of {@name} is wrong: {e}") }
 }
 
+// The steps that the stored solution takes. No escape takes fewer, as chambers.tests shows.
+pub fn Chamber.par(self) -> Size { @solution.size }
+
 pub fn Chamber.solution_steps(self) -> List<Direction> {
   @solution.char_list().map(letter => match letter {
     'u' => Direction.up

@@ -47,7 +47,7 @@ table refusal(move: Move, obstacle: Obstacle) -> Text {
 fn farewell(state: App) -> Text {
   if state.has_every_mark() {
     daylight
-  } else if state.play.now.steps == state.chamber().solution.size {
+  } else if state.play.now.steps == state.chamber().par() {
     "Out, without a wasted step! Enter goes on."
   } else {
     "Out! Enter goes on."
@@ -99,7 +99,7 @@ fn fact(title: Str, value: Str) {
 pub fn mark(state: App, number: ChamberNumber) -> Str {
   match state.fewest_steps.get(number) {
     none => "·"
-    some(steps) => if steps == chambers.all[number - 1].solution.size { "★" } else { "◆" }
+    some(steps) => if steps == chambers.all[number - 1].par() { "★" } else { "◆" }
   }
 }
 
@@ -168,7 +168,7 @@ pub fn show(state: App, is_saving: Bool, rows: Size) {
     ui.column(height: :fixed(if is_short { 5 } else { 6 }), () => {
       headings(state, is_saving, is_short)
       dial(shown)
-      fact("Steps", "{state.steps_shown()} (par {state.chamber().solution.size})")
+      fact("Steps", "{state.steps_shown()} (par {state.chamber().par()})")
       fact("Escaped", progress(state))
     })
 

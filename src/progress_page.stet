@@ -38,7 +38,7 @@ fn Half.entry(self, state: App, number: ChamberNumber) {
   ui.styled_text([
     Run { text: "{pointer}{place} {panel.mark(state, number)} {name}", style },
     Run { text: fewest.pad_start(steps_width), style },
-    Run { text: "/{puzzle.solution.size}", style: panel.muted },
+    Run { text: "/{puzzle.par()}", style: panel.muted },
   ])
 }
 
