@@ -1,9 +1,9 @@
 // The page that says what everything is.
 import colors { ColorSupport }
 import extra/term_ui as ui
-import extra/tui { Style }
 import ./picture { Scale }
 import ./sprites { Joins, Sprite }
+import ./theme
 
 pub const width = 64
 pub const height = 25
@@ -49,7 +49,7 @@ pub fn show(columns: Size, rows: Size, palette: ColorSupport) {
   // With no row to spare, a footer that wraps takes the blank line below the title.
   does_footer_wrap = footer(palette).lines().any(line => line.char_count() > min(columns, width))
   is_crowded = rows == large_height and does_footer_wrap
-  ui.label("Inside the Kaleidoscope", style: Style { color: sprites.brass, bold: true })
+  ui.label(theme.title, style: theme.heading)
   if is_spaced and not is_crowded { ui.label("") }
   for (sprite, meaning) in legend(palette) {
     // If the large shard and its reflection touched, they would read as one piece.

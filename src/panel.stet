@@ -1,22 +1,16 @@
 // The words beside the picture.
 import extra/term_ui as ui
 import extra/tui { Run, Style }
-import ./app { App, ChamberNumber }
+import ./app { App }
 import ./board { Move }
 import ./chambers
 import ./geometry { Mirrors }
 import ./scene { Obstacle, Obstruction, Scene }
 import ./sprites
+import ./theme { cheer, heading, muted, warning }
 
 pub const width = 27
 pub const height = 20
-
-pub const muted = Style { color: :rgb(165, 165, 165) }
-pub const heading = Style { color: sprites.brass, bold: true }
-const warning = Style { color: sprites.alarm, bold: true }
-pub const cheer = Style { color: :rgb(255, 250, 205), bold: true }
-
-pub const daylight = "Daylight! You drift out of the kaleidoscope, the only one of you."
 
 table symbol(mirrors: Mirrors) -> Str {
   :vertical   => "|"
@@ -46,7 +40,7 @@ table refusal(move: Move, obstacle: Obstacle) -> Text {
 
 fn farewell(state: App) -> Text {
   if state.has_every_mark() {
-    daylight
+    theme.daylight.join(" ")
   } else if state.play.now.steps == state.chamber().par() {
     "Out, without a wasted step! Enter goes on."
   } else {
@@ -95,17 +89,9 @@ fn fact(title: Str, value: Str) {
   ui.styled_text([Run { text: title.pad_end(8), style: muted }, Run { text: value }])
 }
 
-// A star if the chamber was escaped in par, and a diamond if that took longer.
-pub fn mark(state: App, number: ChamberNumber) -> Str {
-  match state.fewest_steps.get(number) {
-    none => "·"
-    some(steps) => if steps == chambers.all[number - 1].par() { "★" } else { "◆" }
-  }
-}
-
-fn progress(state: App) -> Text {
+fn row_of_marks(state: App) -> Text {
   var marks = ""
-  for number in 1..=chambers.all.size { marks.add(mark(state, number)) }
+  for number in 1..=chambers.all.size { marks.add(theme.mark(state, number)) }
   marks
 }
 
@@ -152,7 +138,7 @@ fn headings(state: App, is_saving: Bool, is_short: Bool) {
   if is_short and not is_saving {
     warn_of_not_saving()
   } else {
-    ui.label("Inside the Kaleidoscope", style: muted)
+    ui.label(theme.title, style: muted)
   }
 
   ui.label("{state.number}. {state.chamber().name}", style: heading)
@@ -169,7 +155,7 @@ pub fn show(state: App, is_saving: Bool, rows: Size) {
       headings(state, is_saving, is_short)
       dial(shown)
       fact("Steps", "{state.steps_shown()} (par {state.chamber().par()})")
-      fact("Escaped", progress(state))
+      fact("Escaped", row_of_marks(state))
     })
 
     ui.column(height: :fixed(3), () => ui.styled_text([message(state, obstructions)]))

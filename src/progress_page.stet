@@ -4,9 +4,9 @@ import extra/term_ui as ui
 import extra/tui { Run, Style }
 import ./app { App, ChamberNumber }
 import ./chambers
-import ./panel
 import ./shard { Hue }
 import ./sprites
+import ./theme
 
 const width = 54
 const height = 13
@@ -34,11 +34,11 @@ fn Half.entry(self, state: App, number: ChamberNumber) {
   place = "{number}".pad_start("{@last}".size)
   name = puzzle.name.pad_end(@name_width())
   fewest = if state.fewest_steps.get(number) is some(steps) { "{steps}" } else { "-" }
-  style = if is_open { panel.heading } else { Style {} }
+  style = if is_open { theme.heading } else { Style {} }
   ui.styled_text([
-    Run { text: "{pointer}{place} {panel.mark(state, number)} {name}", style },
+    Run { text: "{pointer}{place} {theme.mark(state, number)} {name}", style },
     Run { text: fewest.pad_start(steps_width), style },
-    Run { text: "/{puzzle.par()}", style: panel.muted },
+    Run { text: "/{puzzle.par()}", style: theme.muted },
   ])
 }
 
@@ -47,7 +47,7 @@ fn listing(state: App) {
     gap: 1,
     () => for half in halves {
       ui.column(() => {
-        ui.label("best/par", style: panel.muted, align: :right)
+        ui.label("best/par", style: theme.muted, align: :right)
         for number in half.first..=half.last { half.entry(state, number) }
       })
     },
@@ -55,7 +55,7 @@ fn listing(state: App) {
 }
 
 fn tally(state: App) {
-  ui.label("Inside the Kaleidoscope", style: panel.heading)
+  ui.label(theme.title, style: theme.heading)
   ui.label("You've escaped {state.fewest_steps.size} of {chambers.all.size} chambers.")
   ui.label("")
   listing(state)
@@ -88,13 +88,11 @@ fn frieze(pane: Str, palette: ColorSupport) {
 
 fn ending(state: App, has_sunrise: Bool, palette: ColorSupport) {
   if has_sunrise {
-    for line in sunrise { ui.label(line, style: panel.heading, align: :center) }
+    for line in sunrise { ui.label(line, style: theme.heading, align: :center) }
   }
 
   frieze("▜████▛", palette)
-  (first_half, second_half) = panel.daylight.cut_text(", ")
-  ui.label("{first_half},", style: panel.cheer, align: :center)
-  ui.label(second_half else panic("the sentence has no comma"), style: panel.cheer, align: :center)
+  for line in theme.daylight { ui.label(line, style: theme.cheer, align: :center) }
   frieze("▟████▙", palette)
   listing(state)
   if has_sunrise { ui.label("") }
