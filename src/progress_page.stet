@@ -102,8 +102,7 @@ fn ending(state: App, has_sunrise: Bool, palette: ColorSupport) {
 pub fn show(state: App, columns: Size, rows: Size, palette: ColorSupport) {
   tall = height + sunrise.size + 1
   has_sunrise = state.has_every_mark() and rows >= tall
-  spare_rows = rows - if has_sunrise { tall } else { height }
-  ui.column(padding: (max(columns - width, 0) / 2, max(spare_rows, 0) / 2), () => {
+  theme.centered((width, if has_sunrise { tall } else { height }), (columns, rows), () => {
     if state.has_every_mark() { ending(state, has_sunrise, palette) } else { tally(state) }
   })
 }

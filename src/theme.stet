@@ -1,4 +1,5 @@
-// The styles, words and marks that the panel and the pages share.
+// The styles, words, marks and layout that the panel and the pages share.
+import extra/term_ui as ui
 import extra/tui { Style }
 import ./app { App, ChamberNumber }
 import ./chambers
@@ -23,4 +24,9 @@ pub fn mark(state: App, number: ChamberNumber) -> Str {
     none => "·"
     some(steps) => if steps == chambers.all[number - 1].par() { "★" } else { "◆" }
   }
+}
+
+// Lays out a page of this size in the middle of the window, with no margin where it doesn't fit.
+pub fn centered(size: (Size, Size), window: (Size, Size), page: fn()) {
+  ui.column(padding: (max(window.0 - size.0, 0) / 2, max(window.1 - size.1, 0) / 2), page)
 }

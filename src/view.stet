@@ -108,11 +108,6 @@ fn stage(edit state: App, is_saving: Bool, columns: Size, rows: Size, palette: C
   })
 }
 
-fn help_page(columns: Size, rows: Size, palette: ColorSupport) {
-  margins = (max(columns - help.width, 0) / 2, max(rows - help.height, 0) / 2)
-  ui.column(padding: margins, () => help.show(columns, rows, palette))
-}
-
 // This runs several times for each key or timer, so the state only changes inside a handler.
 pub fn show(edit state: App, is_saving: Bool, palette: ColorSupport) {
   if state.has_damage_notice { dismiss_at_any_key(edit state) }
@@ -124,7 +119,7 @@ pub fn show(edit state: App, is_saving: Bool, palette: ColorSupport) {
       has_room = scale_in(state, columns, rows) is not none
       if state.mode is not :playing { resume_at_any_key(edit state, has_room) }
       match state.mode {
-        :reading_help => help_page(columns, rows, palette)
+        :reading_help => help.show(columns, rows, palette)
         :reading_progress => progress_page.show(state, columns, rows, palette)
         :playing | :peeking | :watching(_) => stage(edit state, is_saving, columns, rows, palette)
       }
