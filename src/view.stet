@@ -12,30 +12,27 @@ import ./sprites
 
 const replay_pace = 300ms
 
-table keys_for(direction: Direction) -> (Key, Str) {
-  :up    => (:up, "wk")
-  :down  => (:down, "sj")
-  :left  => (:left, "ah")
-  :right => (:right, "dl")
+// The keys that type these letters, with or without Caps Lock.
+fn letter_keys(letters: Str) -> List<Key> {
+  "{letters}{letters.upper_ascii()}".char_list().map(letter => Key.char(letter))
 }
 
-fn is_for_moving(key: Key) -> Bool {
-  Direction.all.any(direction => {
-    (arrow, letters) = keys_for(direction)
-    key == arrow or (key is :char(letter) and letters.char_list().has(letter.lower_ascii()))
-  })
-}
+fn is_typed(letters: Str) -> Bool { letter_keys(letters).any(key => ui.is_pressed(key)) }
 
-// Whether one of these letters is pressed, with or without Caps Lock.
-fn is_typed(letters: Str) -> Bool {
-  "{letters}{letters.upper_ascii()}".char_list().any(letter => ui.is_pressed(:char(letter)))
-}
+// Each direction, and the keys that move the dust that way.
+const moving_keys: List<(Direction, List<Key>)> = [
+  (:up, [Key.up] + letter_keys("wk")),
+  (:down, [Key.down] + letter_keys("sj")),
+  (:left, [Key.left] + letter_keys("ah")),
+  (:right, [Key.right] + letter_keys("dl")),
+]
+
+fn is_for_moving(key: Key) -> Bool { moving_keys.any(((_, keys)) => keys.has(key)) }
 
 // The keys that change the try.
 fn handle_play(edit state: App) {
-  for direction in Direction.all {
-    (arrow, letters) = keys_for(direction)
-    if ui.is_pressed(arrow) or is_typed(letters) { state.step(direction) }
+  for (direction, keys) in moving_keys {
+    if keys.any(key => ui.is_pressed(key)) { state.step(direction) }
   }
 
   if is_typed("uz") or ui.is_pressed(:backspace) { state.undo() }
@@ -53,10 +50,10 @@ fn handle_commands(edit state: App) {
   if is_typed("q") { ui.quit() }
 }
 
-// Any key goes back to the game, and does nothing else, except that Enter plays on from a running
-// solution that can be seen, and the ending ignores the keys that move. Keys such as Ctrl-C keep
-// their meaning.
-fn resume_at_any_key(edit state: App, has_room: Bool) {
+// The keys of a page, a peek or a solution. A key goes back to the game, and does nothing else,
+// except that Enter plays on from a running solution that can be seen, and the ending ignores the
+// keys that move. Keys such as Ctrl-C keep their meaning.
+fn handle_way_back(edit state: App, has_room: Bool) {
   ui.intercept_keys(event => {
     :key(key, :plain) = event else return false
 
@@ -117,7 +114,7 @@ pub fn show(edit state: App, is_saving: Bool, palette: ColorSupport) {
   ui.column(height: :fill, style: Style { color: sprites.white, background: sprites.night }, () => {
     ui.with_size((columns, rows) => {
       has_room = scale_in(state, columns, rows) is not none
-      if state.mode is not :playing { resume_at_any_key(edit state, has_room) }
+      if state.mode is not :playing { handle_way_back(edit state, has_room) }
       match state.mode {
         :reading_help => help.show(columns, rows, palette)
         :reading_progress => progress_page.show(state, columns, rows, palette)
