@@ -1,4 +1,5 @@
-// A sitting: which chamber is open, and how the player has done. It knows nothing of the screen.
+// The state of the game: which chamber is open, and the player's tries and marks. It knows nothing
+// of the screen.
 import bytes { Bytes }
 import ./board { Board }
 import ./chamber { Chamber }
@@ -24,11 +25,11 @@ pub type App {
   pub readonly fewest_steps: Map<ChamberNumber, Size> = Map(),  // for each chamber that was escaped
   pub readonly has_damage_notice: Bool = false,
   // The tries at the chambers that were left. They're frozen because each key copies the App.
-  set_aside: Map<ChamberNumber, Frozen<Play>> = Map(),
+  other_tries: Map<ChamberNumber, Frozen<Play>> = Map(),
 }
   // Each try began at its own chamber's start.
-  claim identical(@play.start().board, start_of(@number)) and not @set_aside.has(@number)
-  claim every number, kept in @set_aside { identical(kept.start().board, start_of(number)) }
+  claim identical(@play.start().board, start_of(@number)) and not @other_tries.has(@number)
+  claim every number, kept in @other_tries { identical(kept.start().board, start_of(number)) }
 
   // The solution that's being watched is the open chamber's.
   claim if @mode is :watching(replay) { identical(replay.start().board, start_of(@number)) }
@@ -82,12 +83,12 @@ pub fn App.progress(self) -> Progress {
   claim result.is_of(self)
 
   var tries = Map<ChamberNumber, List<Action>>()
-  for number, kept in @set_aside { tries[number] = kept.actions }
+  for number, kept in @other_tries { tries[number] = kept.actions }
   tries[@number] = @play.actions
   Progress { open: @number, tries, fewest_steps: @fewest_steps }
 }
 
-// The sitting that has made this progress, or none if play couldn't have.
+// The state that has made this progress, or none if play couldn't have.
 pub fn App.restored(saved: Progress) -> App? {
   claim if result is some(state) {
     saved.is_of(state)
@@ -96,7 +97,7 @@ pub fn App.restored(saved: Progress) -> App? {
       and state.play.outcome is none
   }
 
-  // A sitting's own progress is never refused, and gives back each try as it stood.
+  // A state's own progress is never refused, and gives back each try as it stood.
   claim every original: App {
     if saved.is_of(original) and beats_no_par(original.fewest_steps) {
       result is some(state) and state.carries_on(original)
@@ -107,19 +108,19 @@ pub fn App.restored(saved: Progress) -> App? {
     return none
   }
 
-  var set_aside = Map<ChamberNumber, Frozen<Play>>()
+  var other_tries = Map<ChamberNumber, Frozen<Play>>()
   for number, actions in saved.tries {
     invariant every other: ChamberNumber {
-      set_aside.has(other) == (saved.tries.has(other) and not _rest.has(other))
+      other_tries.has(other) == (saved.tries.has(other) and not _rest.has(other))
     }
 
-    invariant every other, kept in set_aside {
+    invariant every other, kept in other_tries {
       identical(kept.start().board, start_of(other))
         and saved.tries.get(other) == kept.actions
         and kept.outcome is none
     }
 
-    invariant every other, kept in set_aside {
+    invariant every other, kept in other_tries {
       every original: Play {
         if identical(original.start().board, start_of(other)) and original.actions == kept.actions {
           kept.stands_as(original)
@@ -127,16 +128,16 @@ pub fn App.restored(saved: Progress) -> App? {
       }
     }
 
-    set_aside[number] = Frozen.of(try Play.replayed(start_of(number), actions))
+    other_tries[number] = Frozen.of(try Play.replayed(start_of(number), actions))
   }
 
-  play = (try set_aside.swap_remove(saved.open)).into_owned()
-  App { number: saved.open, play, fewest_steps: saved.fewest_steps, set_aside }
+  play = (try other_tries.swap_remove(saved.open)).into_owned()
+  App { number: saved.open, play, fewest_steps: saved.fewest_steps, other_tries }
 }
 
 // The try at a chamber, if it has been opened.
 spec fn App.try_at(self, number: ChamberNumber) -> Play? {
-  if number == @number { @play } else { @set_aside.get(number)?.value }
+  if number == @number { @play } else { @other_tries.get(number)?.value }
 }
 
 pub fn App.has_escaped(self) -> Bool {
@@ -222,9 +223,14 @@ pub fn App.change_chamber(edit self, offset: Int) {
   claim identical(@fewest_steps, old @fewest_steps) and @play.outcome is none
 
   @mode = :playing
-  @set_aside[@number] = Frozen.of(@play)
+  @other_tries[@number] = Frozen.of(@play)
   @number = (@number - 1 + offset).floor_mod(chambers.all.size) + 1
-  @play = if @set_aside.swap_remove(@number) is some(kept) { kept.value } else { new_play(@number) }
+  @play = if @other_tries.swap_remove(@number) is some(kept) {
+    kept.value
+  } else {
+    new_play(@number)
+  }
+
   @play.forget_outcome()
 }
 

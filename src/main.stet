@@ -22,7 +22,7 @@ Options is cli.Cli { chamber as "CHAMBER" }
 
 // Nothing is written until the save has been loaded, found to be missing or moved out of the way.
 claim before SaveFolder.save(_, _) {
-  SaveFolder.load returned some(_) or SaveFolder.set_aside returned _
+  SaveFolder.load returned some(_) or SaveFolder.move_damaged_save returned _
 }
 
 // A save is replaced only if it was found to be the game's own after the last wait for the disk.
@@ -33,7 +33,7 @@ claim before io.Folder.rename(_, _, _) inside SaveFolder.save {
 }
 
 // Only a damaged save is moved, and it never replaces another file.
-claim before SaveFolder.set_aside(_) { SaveFolder.load returned none }
+claim before SaveFolder.move_damaged_save(_) { SaveFolder.load returned none }
 
 claim never uses files except [
   files.read,
@@ -69,8 +69,8 @@ fn run_view(edit app: App, has_folder: Bool) -> ui.Ending {
   })
 }
 
-// Goes on with the saved sitting. Returns how it ended, and any failure that left it unsaved.
-fn run_sitting(edit storage: Storage, chamber: ChamberNumber?) -> (ui.Ending, Text?) {
+// Goes on with the saved game. Returns how it ended, and any failure that left it unsaved.
+fn run_game(edit storage: Storage, chamber: ChamberNumber?) -> (ui.Ending, Text?) {
   var app = storage.load()
   with Outbox = outbox.Tray.new(app.progress()) {
     if chamber is some(number) { app.change_chamber(number - app.number) }
@@ -89,7 +89,7 @@ fn run_sitting(edit storage: Storage, chamber: ChamberNumber?) -> (ui.Ending, Te
 fn run_on_screen(edit storage: Storage, chamber: ChamberNumber?) -> ui.Ending {
   var ending = ui.Ending.interrupted, failure: Text? = none
   (_, received) = terminal.full_screen(time_to_stop, screen => with ScreenIo = screen.io() {
-    (ending, failure) = run_sitting(edit storage, chamber)
+    (ending, failure) = run_game(edit storage, chamber)
   })
 
   if failure is some(reason) {

@@ -51,16 +51,16 @@ pub fn SaveFolder.acquire(path: Path) -> SaveFolder {
   SaveFolder { path, folder, lock }
 }
 
-// The sitting that was saved, a new one if nothing was, or none if the save is damaged.
+// The state that was saved, a new one if nothing was, or none if the save is damaged.
 pub fn SaveFolder.load(edit self) -> App? {
   // In a task of its own, a save that's too large for memory fails without ending the game.
-  (state, loaded) = try tasks.isolated(() => read_sitting(@folder))
+  (state, loaded) = try tasks.isolated(() => read_save(@folder))
   @own_saves = loaded
   state
 }
 
-// The sitting, and the save that it came from, if there is one.
-fn read_sitting(folder: io.Folder) -> (App, List<List<u8>>)? {
+// The state, and the save that it came from, if there is one.
+fn read_save(folder: io.Folder) -> (App, List<List<u8>>)? {
   contents = folder.read(save_name) catch io.Error { reason: :missing, .. } {
     return (App.new(1), [])
   }
@@ -72,7 +72,7 @@ fn read_sitting(folder: io.Folder) -> (App, List<List<u8>>)? {
 fn SaveFolder.sync_names(self) { io.sync_parent("{@path}/save") }
 
 // Keeps the save under the first name that's free.
-pub fn SaveFolder.set_aside(self) {
+pub fn SaveFolder.move_damaged_save(self) {
   var number = 1
   while @folder.exists("damaged-{number}") { number += 1 }
 

@@ -19,7 +19,7 @@ fn checked_body(contents: [u8]) -> [u8]? {
   if contents.be32(body.size) == crc.crc32(0, body) { body } else { none }
 }
 
-// The sitting that was saved, or none if the save is damaged.
+// The state that was saved, or none if the save is damaged.
 pub fn decode(contents: [u8]) -> App? {
   claim if result is some(state) { app.beats_no_par(state.fewest_steps) }
   claim every saved: Progress {
@@ -36,7 +36,7 @@ pub fn decode(contents: [u8]) -> App? {
   App.restored(try bytes.try_decode<Progress>(try checked_body(contents)))
 }
 
-// The bytes that a sitting is saved as give back its open chamber, its marks and each of its tries.
+// The bytes that a state is saved as give back its open chamber, its marks and each of its tries.
 pub fn reads_back(before: App) -> ProofOnly<Bool> {
   proved require app.beats_no_par(before.fewest_steps)
 

@@ -35,7 +35,7 @@ pub fn Storage.load(edit self) -> App {
   }
 
   if loaded is some(state) { return state }
-  folder.set_aside() catch e { self = :unusable("the damaged save can't be moved: {e}") }
+  folder.move_damaged_save() catch e { self = :unusable("the damaged save can't be moved: {e}") }
   App.after_damage()
 }
 
