@@ -54,33 +54,49 @@ pub fn App.restored(saved: Progress) -> App? {
     }
   }
 
-  if saved.fewest_steps.any((number, steps) => steps < chambers.all[number - 1].par()) {
-    return none
-  }
-
-  var other_tries = Map<ChamberNumber, Frozen<Play>>()
-  for number, actions in saved.tries {
-    invariant every other: ChamberNumber {
-      other_tries.has(other) == (saved.tries.has(other) and not _rest.has(other))
-    }
-
-    invariant every other, kept in other_tries {
-      identical(kept.start().board, start_of(other))
-        and saved.tries.get(other) == kept.actions
-        and kept.outcome is none
-    }
-
-    invariant every other, kept in other_tries {
-      every original: Play {
-        if identical(original.start().board, start_of(other)) and original.actions == kept.actions {
-          kept.stands_as(original)
-        }
-      }
-    }
-
-    other_tries[number] = Frozen.of(try Play.replayed(start_of(number), actions))
-  }
-
+  if saved.has_mark_below_par() { return none }
+  var other_tries = try saved.replay_tries()
   play = (try other_tries.swap_remove(saved.open)).into_owned()
   App { number: saved.open, play, fewest_steps: saved.fewest_steps, other_tries }
+}
+
+fn Progress.has_mark_below_par(self) -> Bool {
+  @fewest_steps.any((number, steps) => steps < chambers.all[number - 1].par())
+}
+
+// Whether `kept` is the try that was saved for this chamber, and the only one that could have been.
+spec fn Progress.gives_try(self, number: ChamberNumber, kept: Play) -> Bool {
+  identical(kept.start().board, start_of(number))
+    and @tries.get(number) == kept.actions
+    and kept.outcome is none
+    and every original: Play {
+      if identical(original.start().board, start_of(number)) and original.actions == kept.actions {
+        kept.stands_as(original)
+      }
+    }
+}
+
+// Plays each try again from its chamber's start, or returns none if the rules don't allow a move.
+fn Progress.replay_tries(self) -> Map<ChamberNumber, Frozen<Play>>? {
+  claim if result is some(found) {
+    (every number: ChamberNumber { found.has(number) == @tries.has(number) })
+      and every number, kept in found { @gives_try(number, kept) }
+  }
+
+  claim every original: App {
+    if @is_of(original) { result is not none }
+  }
+
+  var replayed = Map<ChamberNumber, Frozen<Play>>()
+  for number, actions in @tries {
+    invariant every other: ChamberNumber {
+      replayed.has(other) == (@tries.has(other) and not _rest.has(other))
+    }
+
+    invariant every other, kept in replayed { @gives_try(other, kept) }
+
+    replayed[number] = Frozen.of(try Play.replayed(start_of(number), actions))
+  }
+
+  replayed
 }
