@@ -27,9 +27,9 @@ claim before SaveFolder.save(_, _) {
 
 // A save is replaced only if it was found to be the game's own after the last wait for the disk.
 claim before io.Folder.rename(_, _, _) inside SaveFolder.save {
-  last SaveFolder.has_own_save returned true
+  last SaveFolder.verify_save returned :own_save
     and io.File.sync returned _
-    and after io.File.sync(_) returned _ { SaveFolder.has_own_save called }
+    and after io.File.sync(_) returned _ { SaveFolder.verify_save called }
 }
 
 // Only a damaged save is moved, and it never replaces another file.

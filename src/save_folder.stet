@@ -51,25 +51,29 @@ pub fn SaveFolder.acquire(path: Path) -> SaveFolder {
   SaveFolder { path, folder, lock }
 }
 
+type Reading = missing | damaged | sound(state: App, contents: List<u8>)
+
+fn read_save(folder: io.Folder) -> Reading {
+  contents = folder.read(save_name) catch io.Error { reason: :missing, .. } { return :missing }
+  state = save_format.decode(contents) else return :damaged
+  :sound(state, contents)
+}
+
 // The state that was saved, a new one if nothing was, or none if the save is damaged.
 pub fn SaveFolder.load(edit self) -> App? {
   // In a task of its own, a save that's too large for memory fails without ending the game.
-  (state, loaded) = try tasks.isolated(() => read_save(@folder))
-  @own_saves = loaded
-  state
-}
-
-// The state, and the save that it came from, if there is one.
-fn read_save(folder: io.Folder) -> (App, List<List<u8>>)? {
-  contents = folder.read(save_name) catch io.Error { reason: :missing, .. } {
-    return (App.new(1), [])
+  match tasks.isolated(() => read_save(@folder)) {
+    :missing => App.new(1)
+    :damaged => none
+    :sound(state, contents) => {
+      @own_saves = [contents]
+      state
+    }
   }
-
-  (try save_format.decode(contents), [contents])
 }
 
 // This opens the folder afresh, since every sync through a handle fails once one has.
-fn SaveFolder.sync_names(self) { io.sync_parent("{@path}/save") }
+fn SaveFolder.sync_names(self) { io.sync_parent("{@path}/{save_name}") }
 
 // Keeps the save under the first name that's free.
 pub fn SaveFolder.move_damaged_save(self) {
@@ -86,40 +90,43 @@ fn SaveFolder.is_in_place(self) -> Bool {
   io.stat(@path) is some(there) and @folder.stat() is some(held) and there.is_same_file(held)
 }
 
-// Whether the folder has a save. This fails if it has one that isn't this game's.
-fn SaveFolder.has_own_save(edit self) -> Bool {
-  claim if succeeds and result {
+pub type Finding = own_save | no_save
+
+// Reads the save, and fails if it isn't this game's. Finding one of `own_saves` settles which of
+// them is on the disk, so any other is forgotten.
+fn SaveFolder.verify_save(edit self) -> Finding {
+  claim if succeeds and result is :own_save {
     last io.Folder.read returned found and (old @own_saves).has(found)
   }
 
   other = AnotherSave { name: @folder.name_of(save_name) }
   longest = @own_saves.map(own => own.size).max() else 0
   found = @folder.read(save_name, max_bytes: longest) catch e {
-    if e.reason is :missing { return false }
+    if e.reason is :missing { return :no_save }
     if e.reason is :too_large { fail other }
     fail e
   }
 
   if not @own_saves.has(found) { fail other }
   @own_saves = [found]
-  true
+  :own_save
 }
 
-// Like `has_own_save`, for the place where the next run will look. If the folder has gone from
-// there, this takes the one that's there now, or makes one.
-fn SaveFolder.find_save(edit self) -> Bool {
-  if @is_in_place() { return @has_own_save() }
+// If the folder has been moved or removed, this locks the one that's now at its path, making it if
+// need be. Either way, it verifies the save there.
+pub fn SaveFolder.reacquire_and_verify(edit self) -> Finding {
+  if @is_in_place() { return @verify_save() }
+
+  // The new folder is held only if it passes, so that a later game can open another save there.
   var successor = SaveFolder.acquire(@path)
   successor.own_saves = @own_saves
-  has_save = successor.has_own_save()
+  finding = successor.verify_save()
   self = successor
-  has_save
+  finding
 }
 
-// Whether this game had a save that's gone. This fails if another is there.
-pub fn SaveFolder.has_lost_save(edit self) -> Bool {
-  not @find_save() and not @own_saves.is_empty()
-}
+// Whether this game has ever loaded a save, or tried to put one in place.
+pub fn SaveFolder.has_had_save(self) -> Bool { not @own_saves.is_empty() }
 
 fn SaveFolder.write_draft(self, contents: [u8]) {
   @folder.remove(draft_name, durable: false)  // A crash may have left one.
@@ -137,12 +144,11 @@ fn SaveFolder.write_draft(self, contents: [u8]) {
 
 // Nothing waits for the disk between the last look at the save and the rename.
 fn SaveFolder.put_draft_in_place(edit self, take contents: List<u8>) {
-  has_save = @has_own_save()
+  finding = @verify_save()
   @own_saves.push(contents)
-  if has_save {
-    @folder.rename(draft_name, save_name, durable: false)
-  } else {
-    @folder.rename_new(draft_name, save_name, durable: false)
+  match finding {
+    :own_save => @folder.rename(draft_name, save_name, durable: false)
+    :no_save => @folder.rename_new(draft_name, save_name, durable: false)
   }
 
   @own_saves = [contents]
@@ -167,7 +173,7 @@ pub fn SaveFolder.save(edit self, progress: Progress) {
   ]
 
   // A rename would replace even a save that's read-only, but opening that fails.
-  if @find_save() {
+  if @reacquire_and_verify() is :own_save {
     _ = @folder.open_to_write(save_name, create: false, durable: false)
   }
 

@@ -78,8 +78,11 @@ fn before_exit<R, E>(work: fn() -> R fails E) -> R fails E {
 }
 
 fn write_if_needed(edit folder: SaveFolder) {
-  is_unsaved = Outbox.is_due() or Outbox.last_failure() is not none
-  if is_unsaved or folder.has_lost_save() { write_latest(edit folder) }
+  if Outbox.is_due() or Outbox.last_failure() is not none { return write_latest(edit folder) }
+
+  // Everything was written, but the save may have been removed or replaced since.
+  finding = folder.reacquire_and_verify()
+  if finding is :no_save and folder.has_had_save() { write_latest(edit folder) }
 }
 
 // At quitting, writes what's unsaved or has been removed. Returns the reason if the save that's
