@@ -20,6 +20,8 @@ data Options {
 
 Options is cli.Cli { chamber as "CHAMBER" }
 
+// These claims are here so that they cover the whole program.
+
 // Nothing is written until the save has been loaded, found to be missing or moved out of the way.
 claim before SaveFolder.save(_, _) {
   SaveFolder.load returned some(_) or SaveFolder.move_damaged_save returned _
@@ -47,25 +49,18 @@ claim never uses files except [
 // saying that the disk was too slow.
 const time_to_stop = saving.wait_after_signal + 1s
 
-// Nothing is written while the game is suspended, so Ctrl-Z first waits for the latest change.
-fn save_before_suspending() {
-  ui.intercept_keys(event => {
-    if event is :key(:char('z'), :ctrl) { saving.catch_up() }
-    false
-  })
-}
-
 fn run_view(edit app: App, has_folder: Bool) -> ui.Ending {
   palette = ScreenIo.palette()
   options = ui.Options { uses_mouse: false, uses_alt: false, redraw_on: outbox.write_ended }
   ui.run(edit app, options, (edit draft, edit provider) => with ui.View = edit provider {
-    if has_folder { save_before_suspending() }
-    now = Clock.monotonic()
-    view.show(edit draft, has_folder and saving.is_keeping_up(now), palette)
-    if has_folder { Outbox.offer(draft.progress(), now) }
-
-    // The timer only has the view drawn again, so that the warning needs no key.
-    if saving.time_until_overdue(now) is some(left) and left > 0s { _ = ui.after("overdue", left) }
+    if has_folder {
+      saving.around_view(
+        edit draft,
+        (edit state, is_saving) => view.show(edit state, is_saving, palette),
+      )
+    } else {
+      view.show(edit draft, is_saving: false, palette: palette)
+    }
   })
 }
 
@@ -73,6 +68,7 @@ fn run_view(edit app: App, has_folder: Bool) -> ui.Ending {
 fn run_game(edit storage: Storage, chamber: ChamberNumber?) -> (ui.Ending, Text?) {
   var app = storage.load()
   with Outbox = outbox.Tray.new(app.progress()) {
+    // This comes after the outbox has what was loaded, so that it counts as a change.
     if chamber is some(number) { app.change_chamber(number - app.number) }
     has_folder = storage is :held(_)
     ending = tasks.cancel_when_with(

@@ -1,5 +1,6 @@
 // When progress is loaded and saved, and what happens if it can't be.
 import tasks
+import extra/term_ui as ui
 import ./app { App, Progress }
 import ./outbox { Outbox }
 import ./save_folder { AnotherGame, SaveFolder }
@@ -7,6 +8,9 @@ import ./save_folder { AnotherGame, SaveFolder }
 // A key that's held down causes a few writes a second, well within the two seconds that may be
 // lost.
 const pause_between_writes = 200ms
+
+// How long Ctrl-Z waits for the disk. That's ample for the pause and a write, and a disk that's
+// stuck can't keep the player from their shell.
 const time_to_catch_up = 2s
 
 // How old a change may be, and not yet on the disk, before the player is warned.
@@ -57,18 +61,37 @@ pub fn Storage.write_changes(edit self) {
   }
 }
 
-// Waits for `write_changes` to deal with all that's been offered.
-pub fn catch_up() {
-  _ = outbox.work_changed.wait_until(time_to_catch_up, () => Outbox.busy_since() is none)
+// Nothing is written while the game is suspended, so Ctrl-Z first waits for `write_changes` to deal
+// with all that's been offered.
+fn catch_up_before_suspending() {
+  ui.intercept_keys(event => {
+    if event is :key(:char('z'), :ctrl) {
+      _ = outbox.work_changed.wait_until(time_to_catch_up, () => Outbox.busy_since() is none)
+    }
+
+    false
+  })
 }
 
 // How long until the oldest change that isn't on the disk is overdue, if there's such a change.
-pub fn time_until_overdue(now: MonotonicTime) -> Duration? {
+fn time_until_overdue(now: MonotonicTime) -> Duration? {
   longest_delay - (now - try Outbox.busy_since())
 }
 
-pub fn is_keeping_up(now: MonotonicTime) -> Bool {
+fn is_keeping_up(now: MonotonicTime) -> Bool {
   Outbox.last_failure() is none and not (time_until_overdue(now) is some(left) and left <= 0s)
+}
+
+// Runs one pass of the view, in a game that holds its folder, and offers what it changed for
+// writing. The view is told whether saving is keeping up.
+pub fn around_view(edit state: App, show: fn(edit App, Bool)) {
+  catch_up_before_suspending()
+  now = Clock.monotonic()
+  show(edit state, is_keeping_up(now))
+  Outbox.offer(state.progress(), now)
+
+  // The timer only has the view drawn again, so that the warning needs no key.
+  if time_until_overdue(now) is some(left) and left > 0s { _ = ui.after("overdue", left) }
 }
 
 // Waits for the disk as long as it takes, unless a signal is stopping the program.
