@@ -27,79 +27,65 @@ None.
 15. No key that moves the dust closes the ending.
 
 ## Other rules that a player would notice
-- When the mirrors change, each true piece stays where it is, and its reflections are recast. That
-  goes for glass in a pit too, so bridges move.
-- Where a shard overlaps itself, the true piece takes the push, even if only a reflection has room.
-  Otherwise the first reflection that has room does, in this order: the true piece flipped in `|`,
-  `-`, `/` or `\`, then turned by half, a quarter clockwise or a quarter the other way. If none has
-  room, the refusal shows what stops the first.
-- Walls cover most of the rim, and all of it in a chamber that has only one set of mirrors.
-- Every chamber is open from the start.
-- The dust pushes one shard at a time. A shard doesn't push another.
-- Glass can't go onto the rim or the exit.
+
+### Glass and mirrors
+- The dust pushes one shard at a time, and a shard doesn't push another. Glass can't go onto the rim or
+  the exit, and can't be pushed at a cell that overhangs an open pit, since the dust would fall in.
 - A shard may overlap its own reflections, so it merges with them on a mirror and can pass through.
-- A shard sinks only when all of its cells are over open pits. Until then it slides over them.
-- Sunk glass never moves or obstructs, and two sunk shards may be reflected into the same pit. It
-  then has the color of just one, and a dot if the true piece of either is there.
-- A shard that's left over open pits when the mirrors change sinks at once.
-- If the next mirrors would cast a reflection onto a scratch or another shard, the step onto the rim
-  is refused, just as a push is.
-- Walking along the rim doesn't change the mirrors again. Stepping off it and back on does.
-- A refused move isn't counted as a step. Its highlight and its sentence stay until the next move,
-  undo, restart or change of chamber.
-- A highlight is on each cell where the collision would be, though what would collide may not be
-  there yet. If glass would hit the dust, the dust is lit too. The message names just one of the
-  obstacles. Lit floor is drawn with `!`, and lit solid glass with `■`.
-- Where a scratch, a pit or another tile is to blame, and lies under the dust or glass, the lit cell
-  shows half of each: the obstacle below in the large picture, and on the right in the small one.
-- Where a peek lands glass on the scratch that the dust stands on, it shows the glass and the scratch.
-- Glass that overhangs an open pit can't be pushed at that cell, since the dust would fall in.
-- Beyond the rim is a wall that isn't drawn. Walking into it highlights the dust's own cell.
-- A restart can be undone. Undo and restart act only on the open chamber.
-- Each chamber keeps its own try, with its whole undo history, restarts included. One that was left
-  escaped is still escaped. The first chamber follows the last.
-- Par is the length of the stored solution. An escape in par is marked ★, and any other ◆. A chamber
-  keeps its best mark through an undo, a restart or a visit to another.
-- Watching a solution keeps the player's own try. Until it reaches the exit, Enter plays on from where
-  it has got to, with nothing lit, and in the same chamber even if the player's own try had escaped.
-  The panel lists Enter for just that long. In a window that's too small, Enter only goes back.
-- A try that was played on from the solution is an ordinary one. Its steps include the solution's, and
-  so does the count for its mark. Playing on before the solution's first step is just a restart.
-- m opens a page with each chamber's number, name, mark, fewest steps and par, and points out the open
-  one. Once every chamber has been escaped, in any runs, that page is the ending. It opens by itself
-  only on the step that earns the last missing mark. The panel then says "Daylight!" too, in any
-  escaped chamber.
-- Without color, each kind of standing glass bears its own letter, which its true piece and its
-  reflections share. Sunk and lit glass have none. In any color, even 16, no glass has a letter.
-  The help explains the letters just when there are some.
-- In 16 colors, sapphire is cyan, so that it stands out from the blue floor as well as the others do.
-- In a short window, keys share lines of their list. While the notice that it's too small is showing,
-  keys that move, undo or restart do nothing, then or later. The others still work.
-- In the help, the progress page, a peek or a solution, any plain key, even q, only goes back to the game,
-  apart from an Enter that plays on. On the ending, however it was opened, the arrows, WASD and hjkl do
-  nothing, with or without Caps Lock.
+  There the true piece takes the push, even if only a reflection has room. Otherwise the first
+  reflection that has room does, in this order: the true piece flipped in `|`, `-`, `/` or `\`, then
+  turned by half, a quarter clockwise or a quarter the other way. If none has room, the refusal shows
+  what stops the first.
+- A shard slides over pits until it sinks, which a change of mirrors can also make it do. Sunk glass
+  can't be pushed and obstructs nothing, but its reflections are recast too, so bridges move. A pit that
+  two sunk shards share has the color of just one, and a dot if the true piece of either is there.
+- Walls cover most of the rim, and all of it in a chamber that has only one set of mirrors. Walking
+  along the rim doesn't change the mirrors again, but stepping off it and back on does. That step is
+  refused, just as a push is, if it would cast a reflection onto a scratch or another shard.
+
+### Refusals
+- A refused move isn't counted as a step. Its sentence names just one of the obstacles, and stays with
+  its highlight until the next move, undo, restart or change of chamber.
+- A highlight is on each cell where the collision would be, though what would collide may not be there
+  yet. The dust is lit too if glass would hit it, and alone if it walks into the undrawn wall beyond the
+  rim. Lit floor is drawn with `!`, and lit solid glass with `■`.
+- Where a tile is to blame, and lies under the dust or glass, the lit cell shows half of each: the tile
+  below in the large picture, and on the right in the small one. Where a peek lands glass on the scratch
+  that the dust stands on, it shows the glass and the scratch.
+
+### Pages, peeks and solutions
+- In a page, a peek or a solution, any plain key, even q, only goes back to the game. The exceptions are
+  an Enter that plays on, and the moving keys on the ending, however it was opened.
+- The panel lists Enter just while a solution is running. Playing on works even if the player's own try
+  had escaped, and before the solution's first step it's just a restart.
+- The progress page names each chamber, and points out the open one. With every mark, from any runs,
+  the panel says "Daylight!" in any chamber that stands escaped.
+- The letter keys work with or without Caps Lock.
+
+### Small windows and few colors
+- In a short window, keys share lines of their list, and "Not saving" takes the title's line. In one
+  that's too small, a key that would change the try isn't kept for later, Enter only goes back from a
+  solution, and the other keys still work.
+- "Not saving" and the notice of a damaged save show even in a window that's too small, but not on the
+  help, the progress page or the ending, which have no panel.
+- Only standing glass that isn't lit has a letter, and only without color. The help explains the letters
+  just then. In 16 colors, sapphire is cyan, so that it stands out from the blue floor.
 - In the help's large pictures, a blank line separates the true shard from its reflection.
+
+### Saving
 - A refusal, peek, solution or page is gone at the next start. A number on the command line only
   chooses which chamber is open.
-- Ending by q, Ctrl-C, SIGTERM or closing the terminal keeps everything, or one line on standard error
-  says why not. Unless the game says that it isn't saving, a kill or a power cut loses at most the last
-  two seconds.
-- While one game is using the folder, a second waits half a second for it to end, and then says so
-  in one line on standard error, and exits with 1.
-- A save or its folder that's removed or moved during a game is made again at the next change, or at
-  any ending but a kill. A run that found no save and changed nothing writes none.
+- Unless the game says that it isn't saving, a kill or a power cut loses at most the last two seconds.
+  Ctrl-Z waits up to two seconds for the latest change to be written.
+- A second game waits half a second for the folder, and then says in one line on standard error that
+  another is open, and exits with 1.
+- The notice of a damaged save stays until the first key, which also does its usual job. A save with a
+  move that the rules don't allow, or a mark below par, counts as damaged.
+- A run saves nothing if it can't open the folder or the save at the start, or can't move a damaged
+  save. A save that's a link isn't opened.
 - The game knows its own save by its bytes: those that it last loaded or wrote, even by a write that
-  then failed. Anything else, even an earlier save of its own, is left alone, and the write fails. The
-  game looks at each write and at quitting, and tells of another save then even if nothing was played.
-- After a damaged save, the game starts afresh. The panel says so until the first key, which also does
-  its usual job. A save with a move that the rules don't allow, or a mark below par, is damaged too.
-- Whatever an earlier version saved under a relative XDG_STATE_HOME or HOME is neither loaded nor moved.
-- If the folder or the save can't be opened at the start, or a damaged save can't be moved, that run
-  saves nothing. A save that's a link isn't opened. A write that fails is tried again at the next
-  change and at quitting.
-- The panel says "Not saving" under `--no-save`, during a failure, and while a change that's over two
-  seconds old hasn't been synced. If a failure lasts until quitting, one line on standard error says
-  why, and the exit status is the usual one. A run that couldn't open its save says why even if nothing
-  was played.
-- In a short window, "Not saving" takes the title's line. It and the notice of a damaged save also show
-  in a window that's too small. The help and the progress page have no panel, and show neither.
+  then failed. Anything else, even an earlier save of its own, makes a write fail.
+- A write that failed, or a save or folder that was removed or moved, is made good at the next change,
+  or at any ending but a kill. A run that found no save and changed nothing writes none.
+- If the game ends without its progress in the save, one line on standard error says why, even if
+  nothing was played, and the exit status is the usual one. `--no-save` has no such line.
