@@ -87,5 +87,5 @@ None.
   then failed. Anything else, even an earlier save of its own, makes a write fail.
 - A write that failed, or a save or folder that was removed or moved, is made good at the next change,
   or at any ending but a kill. A run that found no save and changed nothing writes none.
-- If the game ends without its progress in the save, one line on standard error says why, even if
-  nothing was played, and the exit status is the usual one. `--no-save` has no such line.
+- At any ending but a kill, if the save couldn't be opened or doesn't have the game's progress, one line
+  on standard error says why, even if nothing was played. The exit status is the usual one.
